@@ -1,0 +1,16 @@
+# Notes
+
+## Open questions about the spec
+- **"Share no place and period"** is read as no pair of a place and a period. So one place can be in two clusters at different times, and two clusters can run at the same time in different places.
+- **"The size limit"** isn't defined. It's read as a number of places, which the caller has to choose. The caller can also limit a cluster's radius and its number of periods.
+- **"Expected levels"** are read as relative. Simulated maps keep the observed total, so the levels are scaled to that total too, and a cluster's excess is measured against the scaled levels. A rise that's the same everywhere and at all times is no cluster.
+- **"Random numbers"** are given as a generator, since the caller can't know how many will be needed.
+
+## Rules that must always hold
+1. Every simulated map has exactly as many events as I observed, scattered in proportion to my expected levels.
+2. No event is reported twice: two clusters never share a place in the same period.
+3. No cluster is larger than the limits that I set.
+4. Each cluster is judged against the best score of each simulated map, found by the same search, and its probability is never zero.
+5. Nothing stronger is missed: each cluster is the strongest one that overlaps none of those before it, and its numbers are those of its members.
+6. On maps where nothing is going on, a probability of 5% or less comes up no more than 5% of the time.
+7. The same data and random numbers give the same report, on any number of cores.
