@@ -1,0 +1,74 @@
+// The caller's counts and expected levels, checked and laid out for the search.
+//
+// Expected levels become whole-number weights. Sums of those are exact in any order, so two windows
+// that should tie do tie, whether they're on the observed map or on a simulated one.
+
+import ./problem { Cell, Problem }
+
+// Floats hold every whole number up to here.
+pub const max_events = 1 << 53
+
+// The weights add up to about 2^61 at most, which leaves room in an Int for rounding them up.
+const weight_bits = 61
+
+// The events and the weight in some set of cells.
+pub data Tally { events: Int, weight: Int }
+
+// Both lists hold all of place 0's periods, then all of place 1's, and so on.
+pub type Grid {
+  pub readonly place_count: Size,
+  pub readonly period_count: Size,
+  pub readonly counts: List<Int>,
+  pub readonly weights: List<Int>,
+  pub readonly total: Tally,
+}
+
+pub fn Grid.new(counts: [List<Int>], expected: [List<F64>]) -> Grid {
+  period_count = counts.first()?.size else 0
+  if expected.size != counts.size
+      or counts.any(row => row.size != period_count)
+      or expected.any(row => row.size != period_count) {
+    fail Problem.uneven_tables
+  }
+
+  if period_count == 0 { fail Problem.empty_map }
+
+  var events = 0
+  for place, row in counts {
+    for period, count in row {
+      check_cell(Cell { place, period }, count, expected[place][period])
+      if count > max_events - events { fail Problem.too_many_events }
+      events += count
+    }
+  }
+
+  weights = to_weights(expected.flatten())
+  Grid {
+    place_count: counts.size,
+    period_count,
+    counts: counts.flatten(),
+    weights,
+    total: Tally { events, weight: weights.sum() },
+  }
+}
+
+fn check_cell(cell: Cell, count: Int, level: F64) {
+  if count < 0 { fail Problem.negative_count(cell) }
+  if not level.is_finite() or level < 0.0 { fail Problem.bad_expected_level(cell) }
+
+  // Such a cell would have an infinite score, and no simulated map could put an event there.
+  if count > 0 and level == 0.0 { fail Problem.unexpected_events(cell) }
+}
+
+// Scales by a power of two, which keeps the exact ratios of levels such as populations.
+fn to_weights(levels: [F64]) -> List<Int> {
+  // The levels are brought below 1 before they're added, since their own sum could overflow.
+  (_, largest_exponent) = (levels.max() else 0.0).frexp()
+  (_, sum_exponent) = levels.sum(level => level.ldexp(-largest_exponent)).frexp()
+  shift = weight_bits - largest_exponent - sum_exponent
+
+  levels.map(level => {
+    weight = level.ldexp(shift).ceil().to_int(0) else panic("a checked level scales to an Int")
+    if level > 0.0 { max(weight, 1) } else { 0 }
+  })
+}

@@ -1,0 +1,44 @@
+test "cells are laid out place by place, with weights in the ratios of their levels" {
+  grid = Grid.new([[1, 2, 0], [4, 5, 6]], [[1.0, 2.0, 0.0], [3.0, 1.0, 1.0]])
+  unit = grid.weights[0]
+  expect grid.place_count == 2 and grid.period_count == 3
+  expect grid.counts == [1, 2, 0, 4, 5, 6]
+  expect grid.weights == [unit, 2 * unit, 0, 3 * unit, unit, unit]
+  expect grid.total == Tally { events: 18, weight: 8 * unit }
+}
+
+test "levels of any magnitude keep their ratios" {
+  level = each(5e-324, 1e-300, 0.1, 1e300, F64.max_value() / 2.0)
+  weights = to_weights([level, 2.0 * level, level])
+  expect weights[0] >= 1 << 58
+  expect weights == [weights[0], 2 * weights[0], weights[0]]
+}
+
+test "a level that's tiny beside the rest still has some weight" {
+  expect to_weights([1e300, 1e-300, 0.0])[1..] == [1, 0]
+}
+
+test "a map may expect nothing, if it has no events" {
+  expect Grid.new([[0, 0]], [[0.0, -0.0]]).total == Tally { events: 0, weight: 0 }
+}
+
+test "tables of the wrong shape are refused" {
+  expect Grid.new([], []) fails :empty_map
+  expect Grid.new([[]], [[]]) fails :empty_map
+  expect Grid.new([[1]], []) fails :uneven_tables
+  expect Grid.new([[1], [1, 2]], [[1.0], [1.0]]) fails :uneven_tables
+  expect Grid.new([[1], [1]], [[1.0], [1.0, 2.0]]) fails :uneven_tables
+}
+
+test "a bad cell is refused by name" {
+  level = each(-1.0, F64.nan(), F64.infinity())
+  expect Grid.new([[0, 0]], [[1.0, level]]) fails :bad_expected_level(Cell { place: 0, period: 1 })
+  expect Grid.new([[0], [-1]], [[1.0], [1.0]]) fails :negative_count(Cell { place: 1, period: 0 })
+  expect Grid.new([[0, 1]], [[1.0, 0.0]]) fails :unexpected_events(Cell { place: 0, period: 1 })
+}
+
+test "the counts can add up to 2^53, and no more" {
+  expect Grid.new([[max_events - 1, 1]], [[1.0, 1.0]]).total.events == 1 << 53
+  expect Grid.new([[max_events, 1]], [[1.0, 1.0]]) fails :too_many_events
+  expect Grid.new([[1, Int.max_value()]], [[1.0, 1.0]]) fails :too_many_events
+}
