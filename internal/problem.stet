@@ -6,6 +6,9 @@ pub type Problem =
   | bad_expected_level(Cell)
   | unexpected_events(Cell)
   | too_many_events
+  | bad_distance(Int, Int)
+  | bad_radius
+  | no_time_span
 
 // One place in one period.
 pub data Cell { place: Int, period: Int }
@@ -23,6 +26,9 @@ Problem is Shown {
       :bad_expected_level(cell) => "the expected level at {cell} is negative or isn't finite"
       :unexpected_events(cell) => "there are events at {cell}, where the expected level is zero"
       :too_many_events => "the counts add up to more than 2^53"
+      :bad_distance(from, to) => "the distance from place {from} to place {to} is negative or NaN"
+      :bad_radius => "max_radius is negative or NaN"
+      :no_time_span => "min_periods is more than max_periods, or than the map has"
     }
   }
 }
