@@ -1,0 +1,114 @@
+// A slow and obvious version of the search, and random maps to try it on. It's written from the
+// rules in README.md, and calls none of the package's code.
+
+import random { Rng }
+import ./windows { Limits }
+
+pub data World {
+  counts: List<List<Int>>,
+  expected: List<List<F64>>,
+  distances: List<List<F64>>,
+  limits: Limits,
+}
+
+// The places are in numerical order, and `last` is included.
+pub data Window { places: List<Int>, first: Int, last: Int }
+
+// A small map that's full of ties, empty cells and missing roads, with counts of any magnitude.
+pub fn random_world(edit rng: Rng) -> World {
+  place_count = rng.between(1, 6)
+  period_count = rng.between(1, 5)
+  most = [1, 1, 4, 30, 1000, 1_000_000][rng.below(6)]
+  least = if rng.chance(0.3) { most - most.isqrt() } else { 0 }
+  levels = if rng.chance(0.3) { [1.0, 1.0, 1.0, 1.0, 1.0] } else { [0.0, 0.01, 1.0, 2.0, 3.7] }
+  roads = [0.0, 1.0, 2.0, 2.0, 3.0, 4.5, 7.0, F64.infinity()]
+
+  expected =
+    List.filled_by(place_count, _ => List.filled_by(period_count, _ => levels[rng.below(5)]))
+  counts =
+    expected.map(row => row.map(level => if level == 0.0 { 0 } else { rng.between(least, most) }))
+  distances =
+    List.filled_by(place_count, _ => List.filled_by(place_count, _ => roads[rng.below(8)]))
+  min_periods = if rng.chance(0.7) { 1 } else { rng.between(1, period_count) }
+  limits = Limits {
+    max_places: rng.between(1, 7),
+    max_radius: if rng.chance(0.7) { F64.infinity() } else { roads[rng.below(8)] },
+    min_periods,
+    max_periods: rng.between(min_periods, 6),
+    ongoing_only: rng.chance(0.25),
+  }
+
+  World { counts, expected, distances, limits }
+}
+
+pub fn World.discs(self) -> List<List<Int>> {
+  places = List.filled_by(@counts.size, place => place)
+  var discs = List<List<Int>>()
+  for center in places {
+    discs.push([center])
+    for radius in @distances[center] {
+      if radius == F64.infinity() or radius > @limits.max_radius { continue }
+      discs.push(places.filter(place => place == center or @distances[center][place] <= radius))
+    }
+  }
+
+  discs.filter(disc => disc.size <= @limits.max_places)
+}
+
+pub fn World.windows(self) -> List<Window> {
+  period_count = @counts[0].size
+  var windows = List<Window>()
+  for places in @discs() {
+    for first in 0..period_count {
+      for last in first..period_count {
+        if @limits.ongoing_only and last != period_count - 1 { continue }
+        if @limits.min_periods <= last - first + 1 <= @limits.max_periods {
+          windows.push(Window { places, first, last })
+        }
+      }
+    }
+  }
+
+  windows
+}
+
+pub fn Window.overlaps(self, other: Window) -> Bool {
+  for place in @places {
+    for period in @first..=@last {
+      if other.places.has(place) and other.first <= period <= other.last { return true }
+    }
+  }
+
+  false
+}
+
+pub fn World.events(self) -> Int { @counts.flatten().sum() }
+
+pub fn World.observed_in(self, window: Window) -> Int {
+  window.places.sum(place => @counts[place][window.first..window.last + 1].sum())
+}
+
+pub fn World.expected_in(self, window: Window) -> F64 {
+  level = window.places.sum(place => @expected[place][window.first..window.last + 1].sum())
+  F64(@events()) * level / @expected.flatten().sum()
+}
+
+pub fn World.score(self, window: Window) -> F64 {
+  all = F64(@events())
+  observed = F64(@observed_in(window))
+  expected = @expected_in(window)
+  if observed == 0.0 or observed <= expected * (1.0 + 1e-12) { return 0.0 }
+
+  inside = observed * (observed / expected).ln()
+  if observed == all { return inside }
+  inside + (all - observed) * ((all - observed) / (all - expected)).ln()
+}
+
+// The best score of any window that overlaps none of those taken.
+pub fn World.best_score(self, taken: [Window]) -> F64 {
+  free = @windows().filter(window => not taken.any(other => window.overlaps(other)))
+  free.map(window => @score(window)).max() else 0.0
+}
+
+// Allows for the rounding in this model's own sums and logs.
+pub fn is_close(a: F64, b: F64) -> Bool { (a - b).abs() <= 1e-7 + 1e-10 * b.abs() }

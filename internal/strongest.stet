@@ -1,0 +1,133 @@
+// Finds the strongest windows on the observed map.
+
+import parallel
+import ./grid { Grid, Tally }
+import ./score { score }
+import ./windows { Windows }
+
+// A window that has more events than expected. It covers the periods `start..end`.
+pub data Candidate {
+  center: Size,
+  places: List<Size>,
+  radius: F64,
+  start: Int,
+  end: Int,
+  tally: Tally,
+  score: F64,
+}
+
+// Returns the strongest window, then the strongest that doesn't overlap it, and so on.
+pub fn strongest(grid: Grid, windows: Windows, max_count: Int) -> List<Candidate> {
+  var found = List<Candidate>()
+  var leaders =
+    parallel.filled_by(grid.place_count, center => { best_around(center, grid, windows, found) })
+
+  // A center's leader can only get weaker as windows are taken. So the centers don't need another
+  // search until the strongest leader of all turns out to overlap one.
+  while found.size < max_count {
+    next = best_of(leaders) else break
+    if is_clear_of(next, found) {
+      found.push(next)
+    } else {
+      leaders = parallel.map(leaders, leader => {
+        last = try leader
+        if is_clear_of(last, found) { last } else { best_around(last.center, grid, windows, found) }
+      })
+    }
+  }
+
+  found
+}
+
+fn is_clear_of(candidate: Candidate, taken: [Candidate]) -> Bool {
+  not taken.any(other => overlap(candidate, other))
+}
+
+fn overlap(a: Candidate, b: Candidate) -> Bool {
+  a.start < b.end and b.start < a.end and a.places.any(place => b.places.has(place))
+}
+
+// Among equal scores the tighter window wins, so that a cluster isn't padded with cells where
+// nothing is expected. After that, the one that was found first wins.
+fn Candidate.is_beaten_by(self, rival_score: F64, place_count: Int, period_count: Int) -> Bool {
+  rival_score > @score
+    or rival_score == @score and (place_count, period_count) < (@places.size, @end - @start)
+}
+
+fn best_of(leaders: [Candidate?]) -> Candidate? {
+  var best: Candidate? = none
+  for leader in leaders {
+    rival = leader else continue
+    if best is some(held)
+        and not held.is_beaten_by(rival.score, rival.places.size, rival.end - rival.start) {
+      continue
+    }
+
+    best = rival
+  }
+
+  best
+}
+
+// What a neighborhood holds in all the periods before some period.
+data Running { events: Int = 0, weight: Int = 0, taken_cells: Int = 0 }
+
+// The strongest window around one center that overlaps none of those taken.
+fn best_around(center: Size, grid: Grid, windows: Windows, taken: [Candidate]) -> Candidate? {
+  around = windows.around[center]
+  spans = windows.spans
+  var before = List.filled(grid.period_count + 1, Running {})
+  var best: Candidate? = none, added = 0
+  for neighborhood in around.neighborhoods {
+    for place in around.nearest[added..neighborhood.size] {
+      add_place(edit before, place, grid, taken)
+    }
+
+    added = neighborhood.size
+
+    for end in spans.first_end()..=grid.period_count {
+      for start in spans.first_start(end)..=spans.last_start(end) {
+        if before[end].taken_cells > before[start].taken_cells { continue }
+
+        tally = Tally {
+          events: before[end].events - before[start].events,
+          weight: before[end].weight - before[start].weight,
+        }
+
+        strength = score(tally, grid.total)
+        if strength <= 0.0 { continue }
+        if best is some(held) and not held.is_beaten_by(strength, neighborhood.size, end - start) {
+          continue
+        }
+
+        best = Candidate {
+          center,
+          places: copy around.nearest[..neighborhood.size],
+          radius: neighborhood.radius,
+          start,
+          end,
+          tally,
+          score: strength,
+        }
+      }
+    }
+  }
+
+  best
+}
+
+fn add_place(edit before: [Running], place: Size, grid: Grid, taken: [Candidate]) {
+  taken_here = taken.filter(other => other.places.has(place))
+  var so_far = Running {}
+  for period in 0..grid.period_count {
+    cell = place * grid.period_count + period
+    so_far.events += grid.counts[cell]
+    so_far.weight += grid.weights[cell]
+    so_far.taken_cells += taken_here.count(other => other.start <= period < other.end)
+
+    edit running = before[period + 1]
+    running.events += so_far.events
+    running.weight += so_far.weight
+    running.taken_cells += so_far.taken_cells
+  }
+}
