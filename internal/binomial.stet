@@ -9,20 +9,33 @@ const small_mean = 30.0
 pub fn binomial(trials: Size, chance: F64, edit rng: Rng) -> Size {
   claim result <= trials
 
-  if chance > 0.5 { return trials - binomial(trials, 1.0 - chance, edit rng) }
-
-  mean = F64(trials) * chance
-  if mean < small_mean { return by_inversion(trials, chance, rng.float()) }
-
   // Think of each trial as a uniform number that succeeds if it's below the chance. Drawing the
   // one of a given rank settles all those on one side of it. A rank near the mean leaves a new mean
   // of about its square root. (Devroye, Non-Uniform Random Variate Generation, X.4.3.)
-  rank = mean.to_int(1, trials) else panic("a mean is at most the number of trials")
-  pivot = beta(F64(rank), F64(trials + 1 - rank), edit rng)
-  if pivot < chance {
-    rank + binomial(trials - rank, (chance - pivot) / (1.0 - pivot), edit rng)
-  } else {
-    rank - 1 - binomial(rank - 1, (pivot - chance) / pivot, edit rng)
+  var successes: Size = 0, open = trials, open_chance = chance
+  loop {
+    invariant successes + open <= trials
+    decreases open
+
+    mean = F64(open) * open_chance
+    if open_chance <= 0.5 and mean < small_mean {
+      return successes + by_inversion(open, open_chance, rng.float())
+    }
+
+    if F64(open) - mean < small_mean {
+      return successes + open - by_inversion(open, 1.0 - open_chance, rng.float())
+    }
+
+    rank = mean.to_int(1, open) else panic("a mean is at most the number of trials")
+    pivot = beta(F64(rank), F64(open + 1 - rank), edit rng)
+    if pivot < open_chance {
+      successes += rank
+      open -= rank
+      open_chance = (open_chance - pivot) / (1.0 - pivot)
+    } else {
+      open = rank - 1
+      open_chance /= pivot
+    }
   }
 }
 
