@@ -22,8 +22,13 @@ pub type Grid {
   pub readonly weights: List<Int>,
   pub readonly total: Tally,
 }
+  claim @weights.size == @counts.size and every weight in @weights { weight >= 0 }
+  claim @total.events == @counts.sum() and @total.weight == @weights.sum()
+  claim @total.events == 0 or (@total.events > 0 and @total.weight > 0)
 
 pub fn Grid.new(counts: [List<Int>], expected: [List<F64>]) -> Grid {
+  claim if succeeds { result.total.events == counts.sum(row => row.sum()) }
+
   period_count = counts.first()?.size else 0
   if expected.size != counts.size
       or counts.any(row => row.size != period_count)
@@ -33,23 +38,30 @@ pub fn Grid.new(counts: [List<Int>], expected: [List<F64>]) -> Grid {
 
   if period_count == 0 { fail Problem.empty_map }
 
-  var events = 0
+  var flat_counts = List<Int>(), levels = List<F64>(), events = 0
   for place, row in counts {
+    invariant events == flat_counts.sum() and events == counts[..place].sum(done => done.sum())
+    invariant levels.size == flat_counts.size
+    invariant events == 0 or (events > 0 and levels.any(level => level > 0.0))
+
     for period, count in row {
-      check_cell(Cell { place, period }, count, expected[place][period])
+      invariant events == flat_counts.sum()
+      invariant events == counts[..place].sum(done => done.sum()) + row[..period].sum()
+      invariant levels.size == flat_counts.size
+      invariant events == 0 or (events > 0 and levels.any(level => level > 0.0))
+
+      level = expected[place][period]
+      check_cell(Cell { place, period }, count, level)
       if count > max_events - events { fail Problem.too_many_events }
       events += count
+      flat_counts.push(count)
+      levels.push(level)
     }
   }
 
-  weights = to_weights(expected.flatten())
-  Grid {
-    place_count: counts.size,
-    period_count,
-    counts: counts.flatten(),
-    weights,
-    total: Tally { events, weight: weights.sum() },
-  }
+  weights = to_weights(levels)
+  total = Tally { events, weight: weights.sum() }
+  Grid { place_count: counts.size, period_count, counts: flat_counts, weights, total }
 }
 
 fn check_cell(cell: Cell, count: Int, level: F64) {
@@ -62,6 +74,9 @@ fn check_cell(cell: Cell, count: Int, level: F64) {
 
 // Scales by a power of two, which keeps the exact ratios of levels such as populations.
 fn to_weights(levels: [F64]) -> List<Int> {
+  claim result.size == levels.size
+  claim every cell, weight in result { weight >= 0 and (weight > 0) == (levels[cell] > 0.0) }
+
   // The levels are brought below 1 before they're added, since their own sum could overflow.
   (_, largest_exponent) = (levels.max() else 0.0).frexp()
   (_, sum_exponent) = levels.sum(level => level.ldexp(-largest_exponent)).frexp()

@@ -1,0 +1,31 @@
+// Makes the maps that chance alone would give.
+
+import random { Rng }
+import ./binomial { binomial }
+import ./grid { Grid }
+
+// Returns a count for each of the grid's cells, as if each observed event had landed in a cell of
+// its own choosing, with chances in proportion to the weights.
+pub fn redistribute(grid: Grid, edit rng: Rng) -> List<Int> {
+  claim result.sum() == grid.counts.sum()
+  claim result.size == grid.counts.size
+  claim every cell, count in result { count >= 0 and (count == 0 or grid.weights[cell] > 0) }
+
+  // Each cell in turn takes its share of the events that are left.
+  var counts = List<Int>(), events_left = grid.total.events, weight_left = grid.total.weight
+  for weight in grid.weights {
+    count = if weight == 0 {
+      0
+    } else if weight == weight_left {
+      events_left
+    } else {
+      binomial(events_left, F64(weight) / F64(weight_left), edit rng)
+    }
+
+    counts.push(count)
+    events_left -= count
+    weight_left -= weight
+  }
+
+  counts
+}

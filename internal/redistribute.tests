@@ -1,0 +1,33 @@
+import random
+import ./model { random_world }
+
+test "a simulated map has the observed events, and none where none are expected" (seed: u64) {
+  var rng = random.new(seed)
+  world = random_world(edit rng)
+  counts = redistribute(Grid.new(world.counts, world.expected), edit rng)
+  expect counts.sum() == world.events()
+  for cell, level in world.expected.flatten() {
+    expect counts[cell] >= 0 and (level > 0.0 or counts[cell] == 0)
+  }
+}
+
+test "cells vary and covary as they do in a multinomial distribution" {
+  events = each(3, 100, 1_000_000_000_000)
+  shares = [0.1, 0.6, 0.05, 0.25]
+  grid = Grid.new([[events, 0], [0, 0]], [[2.0, 12.0], [1.0, 5.0]])
+  var rng = random.new(3)
+  maps = List.filled_by(10_000, _ => redistribute(grid, edit rng))
+
+  // Scaled this way, every average below has a standard error of 0.005 or less.
+  errors = maps.map(counts => {
+    List.filled_by(4, cell => (F64(counts[cell]) - F64(events) * shares[cell]) / F64(events).sqrt())
+  })
+
+  for a in 0..4 {
+    expect (errors.sum(error => error[a]) / 10_000.0).abs() < 0.02
+    for b in 0..4 {
+      covariance = (if a == b { shares[a] } else { 0.0 }) - shares[a] * shares[b]
+      expect (errors.sum(error => error[a] * error[b]) / 10_000.0 - covariance).abs() < 0.015
+    }
+  }
+}
