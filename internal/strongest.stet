@@ -8,7 +8,7 @@ import ./windows { Windows }
 // A window that has more events than expected. It covers the periods `start..end`.
 pub data Candidate {
   center: Size,
-  places: List<Size>,
+  places: List<Int>,
   radius: F64,
   start: Int,
   end: Int,

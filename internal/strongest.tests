@@ -11,7 +11,7 @@ fn on_a_road(counts: [List<Int>], expected: [List<F64>], max_count: Int) -> List
 }
 
 fn Candidate.window(self) -> Window {
-  Window { places: @places.map(place => Int(place)).sorted(), first: @start, last: @end - 1 }
+  Window { places: @places.sorted(), first: @start, last: @end - 1 }
 }
 
 fn even(counts: [List<Int>]) -> List<List<F64>> { counts.map(row => row.map(_ => 1.0)) }

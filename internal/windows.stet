@@ -21,7 +21,7 @@ pub data Limits {
 pub data Neighborhood { size: Size, radius: F64 }
 
 // The neighborhoods that grow from one center, smallest first.
-pub data Surroundings { nearest: List<Size>, neighborhoods: List<Neighborhood> }
+pub data Surroundings { nearest: List<Int>, neighborhoods: List<Neighborhood> }
 
 // A span runs from its start up to its end, which it doesn't include.
 pub type Spans { period_count: Size, limits: Limits }
@@ -68,7 +68,7 @@ fn neighbors(
 // Places that are equally far away join together, so that their numbering doesn't decide which of
 // them can be in a cluster.
 fn grow(center: Size, others: [Neighbor], max_places: Positive) -> Surroundings {
-  var nearest: List<Size> = [center]
+  var nearest: List<Int> = [center]
   var neighborhoods: List<Neighborhood> = [Neighborhood { size: 1, radius: 0.0 }]
   for at, neighbor in others.first_items(max_places - 1) {
     nearest.push(neighbor.place)

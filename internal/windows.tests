@@ -2,7 +2,7 @@ fn along_a_road(miles: [F64], limits: Limits) -> Windows {
   Windows.new(miles.size, 4, (from, to) => (miles[from] - miles[to]).abs(), limits)
 }
 
-fn Surroundings.members(self) -> List<List<Size>> {
+fn Surroundings.members(self) -> List<List<Int>> {
   @neighborhoods.map(neighborhood => copy @nearest[..neighborhood.size])
 }
 

@@ -1,0 +1,147 @@
+import random
+import ./internal/model { Window, World, is_close, random_world }
+
+fn miles_apart(a: Int, b: Int) -> F64 { F64(a - b).abs() }
+
+fn scan_world(world: World, seed: u64, simulations: Size) -> Report {
+  var rng = random.new(seed)
+  scan(
+    world.counts,
+    world.expected,
+    (a, b) => world.distances[a][b],
+    world.limits,
+    edit rng,
+    simulations,
+    99,
+  )
+}
+
+test "a planted cluster is found, with its members and its excess" {
+  counts: List<List<Int>> = [
+    [2, 2, 2, 2],
+    [2, 12, 12, 2],
+    [2, 12, 12, 2],
+    [2, 2, 2, 2],
+    [2, 2, 2, 2],
+  ]
+  var rng = random.new(1)
+  limits = Limits { max_places: 3 }
+  miles = [0.0, 3.0, 4.0, 6.0, 9.0]
+  report = scan(
+    counts,
+    List.filled(5, List.filled(4, 2.0)),
+    (a, b) => (miles[a] - miles[b]).abs(),
+    limits,
+    edit rng,
+  )
+
+  [cluster] = report.clusters else panic("there should be one cluster")
+  expect cluster.places == [1, 2] and cluster.radius == 1.0
+  expect cluster.first_period == 1 and cluster.last_period == 2
+  expect cluster.observed == 48 and cluster.expected == 16.0 and cluster.excess == 32.0
+  expect is_close(cluster.score, 48.0 * 3.0.ln() + 32.0 * 0.5.ln())
+  expect cluster.probability == 0.001 and report.simulated_scores.size == 999
+}
+
+test "a report agrees with the model" (seed: u64, simulations: u8) {
+  var rng = random.new(seed)
+  world = random_world(edit rng)
+  report = scan_world(world, seed, simulations % 20)
+  expect report.simulated_scores.size == simulations % 20
+
+  var taken = List<Window>()
+  for cluster in report.clusters {
+    window = Window {
+      places: cluster.places.sorted(),
+      first: cluster.first_period,
+      last: cluster.last_period,
+    }
+
+    expect world.windows().has(window) and not taken.any(other => window.overlaps(other))
+    expect is_close(cluster.score, world.best_score(taken))
+    expect is_close(cluster.score, world.score(window))
+    expect cluster.observed == world.observed_in(window)
+    expect is_close(cluster.expected, world.expected_in(window))
+    expect is_close(cluster.excess, F64(cluster.observed) - world.expected_in(window))
+
+    away = [0.0] + cluster.places[1..].map(place => world.distances[cluster.places[0]][place])
+    expect away.is_sorted() and away.last() == cluster.radius
+
+    rank = 1 + report.simulated_scores.count(best => best >= cluster.score)
+    expect cluster.probability == F64(rank) / F64(simulations % 20 + 1)
+    taken.push(window)
+  }
+
+  expect world.best_score(taken) == 0.0
+}
+
+test "a lone event is no surprise, since every simulated map ties with it" {
+  var rng = random.new(2)
+  levels = List.filled(7, List.filled(3, 0.1))
+  counts = List.filled_by(7, place => List.filled_by(3, period => Int(place == 4 and period == 1)))
+  report = scan(counts, levels, miles_apart, Limits { max_places: 3 }, edit rng, simulations: 50)
+  expect report.clusters.map(cluster => cluster.probability) == [1.0]
+}
+
+test "a probability that can be worked out by hand is matched" {
+  // Three events land in the same one of four places once in 16 maps.
+  var rng = random.new(3)
+  levels = List.filled(4, List.filled(1, 1.0))
+  report =
+    scan([[0], [3], [0], [0]], levels, miles_apart, Limits { max_places: 1 }, edit rng, 19_999)
+  expect (report.clusters[0].probability - 1.0 / 16.0).abs() < 0.005
+}
+
+test "where nothing is going on, small probabilities are as rare as they say" {
+  set_time_limit(120s)
+  var rng = random.new(4)
+  levels = List.filled_by(6, _ => List.filled_by(3, _ => 0.2 + 3.0 * rng.float()))
+  probabilities = List.filled_by(1000, _ => {
+    // The events are dropped one by one, so as not to rely on the package's own simulation.
+    var counts = List.filled(6, List.filled(3, 0))
+    for _ in 0..60 {
+      cell = rng.weighted(levels.flatten()) else panic("the levels are positive")
+      counts[cell / 3][cell % 3] += 1
+    }
+
+    scan(
+      counts,
+      levels,
+      miles_apart,
+      Limits { max_places: 3 },
+      edit rng,
+      19,
+    ).clusters[0].probability
+  })
+
+  // These allow three standard errors either way.
+  expect 29 <= probabilities.count(p => p <= 0.05) <= 71
+  expect 453 <= probabilities.count(p => p <= 0.5) <= 547
+}
+
+test "the same random numbers give the same report, and later ones give other maps" {
+  counts: List<List<Int>> = [[30, 41], [52, 33]]
+  levels: List<List<F64>> = [[1.0, 1.1], [1.2, 1.3]]
+  limits = Limits { max_places: 2 }
+  var rng = random.new(5), twin = random.new(5)
+  first = scan(counts, levels, miles_apart, limits, edit rng, 20)
+  expect scan(counts, levels, miles_apart, limits, edit twin, 20) == first
+  expect scan(counts, levels, miles_apart, limits, edit rng, 20).simulated_scores
+    != first.simulated_scores
+}
+
+test "a map with no events has no clusters" {
+  var rng = random.new(6)
+  level = each(0.0, 1.0)
+  report = scan([[0, 0]], [[level, level]], miles_apart, Limits { max_places: 1 }, edit rng, 2)
+  expect report == Report { clusters: [], simulated_scores: [0.0, 0.0] }
+}
+
+test "a refusal says what's wrong, and where" {
+  var rng = random.new(7), message = ""
+  _ = scan([[0, 2]], [[1.0, 0.0]], miles_apart, Limits { max_places: 1 }, edit rng) catch e {
+    message = "{e}"
+  }
+
+  expect message == "there are events at place 0, period 1, where the expected level is zero"
+}
