@@ -24,20 +24,22 @@ pub fn score(window: Tally, total: Tally) -> F64 {
 
   outside = Tally { events: total.events - window.events, weight: total.weight - window.weight }
   excess = excess_events(window, total)
-  log_likelihood(window, total, excess) + log_likelihood(outside, total, -excess)
+  deviance(window, total, excess) + deviance(outside, total, -excess)
 }
 
-// Returns events * ln(events / expected). Where that ratio is close to 1, as it is with large
-// counts, the log is taken from the excess so that its digits aren't lost.
-fn log_likelihood(part: Tally, total: Tally, excess: F64) -> F64 {
-  if part.events == 0 { return 0.0 }
+// Returns events * ln(events / expected) - excess, which is never negative. The two excesses in a
+// score cancel, and leaving them in would drown a small score in their rounding.
+fn deviance(part: Tally, total: Tally, excess: F64) -> F64 {
+  if part.events == 0 { return -excess }
 
   events = F64(part.events)
   expected = expected_events(part, total)
-  events
-    * if excess.abs() < expected / 2.0 {
-      (excess / expected).log1p()
-    } else {
-      (events / expected).ln()
-    }
+  gap = excess / (events + expected)
+  if gap.abs() >= 0.1 { return events * (events / expected).ln() - excess }
+
+  // The log is 2 * (gap + gap^3 / 3 + gap^5 / 5 + …), and its first term absorbs the excess.
+  // (Loader, Fast and Accurate Computation of Binomial Probabilities.)
+  var tail = 0.0
+  for term in reverse 1..9 { tail = (tail + 1.0 / F64(2 * term + 1)) * gap * gap }
+  gap * (excess + 2.0 * events * tail)
 }

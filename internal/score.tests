@@ -8,8 +8,11 @@ test "scores match the textbook formula, even with huge counts" {
     (tally(1, 1), tally(1000, 1_000_000_000), 12.816011723714325),
     (tally(1_000_000_100_000_000, 1), tally(4_000_000_000_000_000, 4), 6.666666518518527),
     (tally((1 << 53) - 1, 1), tally(1 << 53, 2), 6243314768165321.0),
+    (tally(122, 1), tally(1000, 10), 2.5309117797977407),
+    (tally(123, 1), tally(1000, 10), 2.7591677092561113),
+    (tally((1 << 52) + 1, 1), tally(1 << 53, 2), 2.220446049250313e-16),
   )
-  expect (score(window, total) / answer - 1.0).abs() < 1e-8
+  expect (score(window, total) / answer - 1.0).abs() < 1e-14
 }
 
 test "a window with no excess scores nothing" {

@@ -1,42 +1,145 @@
-// Repeats the search on simulated maps.
+// Repeats the search on simulated maps, which is where nearly all of a scan's time goes.
+//
+// Maps are searched in batches, side by side in the lanes of vectors. They share each window's
+// weight, and the few windows that get through a sieve are the only ones that are scored.
 
+import hint
 import parallel
 import random
 import ./grid { Grid, Tally }
 import ./redistribute { redistribute }
 import ./score { score }
-import ./windows { Windows }
+import ./sieve { Sieve }
+import ./windows { Spans, Windows }
+
+const lane_count = 16
+
+// A sieve with a stale floor only lets more through, so it's kept until the floor has risen by
+// this.
+const sieve_growth = 1.05
+
+// A number of events for each map in a batch. Floats hold these exactly, since a grid has at most
+// 2^53, and they compare faster than Ints.
+type Lanes = [F64; lane_count]
 
 // The best score of each simulated map. Each map has its own stream of random numbers, so the
-// scores don't depend on how the work is shared among cores.
+// scores don't depend on how the work is shared among lanes and cores.
 pub fn simulated_scores(grid: Grid, windows: Windows, map_count: Size, seed: u64) -> List<F64> {
   claim result.size == map_count
 
-  parallel.filled_by(map_count, index => {
-    var rng = random.stream(seed, index)
-    best_score(redistribute(grid, edit rng), grid, windows)
+  batches = parallel.filled_by(map_count.ceil_div(lane_count), batch => {
+    first = batch * lane_count
+    size = min(lane_count, map_count - first)
+    best_scores(simulate_batch(grid, seed, first, size), size, grid, windows)
   })
+
+  List.filled_by(map_count, index => batches[index / lane_count][index % lane_count])
 }
 
-fn best_score(counts: [Int], grid: Grid, windows: Windows) -> F64 {
-  spans = windows.spans
-  var best = 0.0
-  for around in windows.around {
-    for neighborhood in around.neighborhoods {
-      for end in spans.first_end()..=grid.period_count {
-        for start in spans.first_start(end)..=spans.last_start(end) {
-          var tally = Tally { events: 0, weight: 0 }
-          for place in around.nearest[..neighborhood.size] {
-            row = place * grid.period_count
-            tally.events += counts[row + start..row + end].sum()
-            tally.weight += grid.weights[row + start..row + end].sum()
-          }
+// Returns each cell's events in the maps from `first` on. Lanes beyond `size` are left empty.
+fn simulate_batch(grid: Grid, seed: u64, first: Int, size: Int) -> List<Lanes> {
+  var cells = List.filled(grid.counts.size, [0.0; lane_count])
+  for lane in 0..size {
+    var rng = random.stream(seed, first + lane)
+    for cell, count in redistribute(grid, edit rng) { cells[cell][lane] = F64(count) }
+  }
 
-          best = max(best, score(tally, grid.total))
-        }
+  cells
+}
+
+// The best score so far in each of a batch's maps, and a sieve whose floor is above none of them.
+type Leaderboard { total: Tally, scores: List<F64>, sieve: Sieve }
+
+fn best_scores(cells: [Lanes], size: Size, grid: Grid, windows: Windows) -> List<F64> {
+  var board = Leaderboard {
+    total: grid.total,
+    scores: List.filled(size, 0.0),
+    sieve: Sieve.new(0.0, grid.total),
+  }
+
+  period_count = grid.period_count
+
+  // What the neighborhood holds in all the periods before each one.
+  var events_before = List.filled(period_count + 1, [0.0; lane_count])
+  var weight_before = List.filled(period_count + 1, 0)
+  for around in windows.around {
+    events_before.fill([0.0; lane_count])
+    weight_before.fill(0)
+
+    var added = 0
+    for neighborhood in around.neighborhoods {
+      for place in around.nearest[added..neighborhood.size] {
+        add_place(
+          edit events_before[1..],
+          edit weight_before[1..],
+          cells.chunk(place, period_count),
+          grid.weights.chunk(place, period_count),
+        )
       }
+
+      added = neighborhood.size
+      search_spans(edit board, events_before, weight_before, windows.spans)
     }
   }
 
-  best
+  board.scores
+}
+
+simd fn add_place(
+  edit events_through: [Lanes],
+  edit weight_through: [Int],
+  events: [Lanes],
+  weights: [Int],
+) {
+  require events_through.size == events.size,
+    weight_through.size == events.size,
+    weights.size == events.size
+
+  var events_so_far = [0.0; lane_count], weight_so_far = 0
+  for period in 0..events.size {
+    for lane in 0..lane_count { events_so_far[lane] += events[period][lane] }
+    for lane in 0..lane_count { events_through[period][lane] += events_so_far[lane] }
+    weight_so_far += weights[period]
+    weight_through[period] += weight_so_far
+  }
+}
+
+simd fn search_spans(
+  edit board: Leaderboard,
+  events_before: [Lanes],
+  weight_before: [Int],
+  spans: Spans,
+) {
+  require weight_before.size == events_before.size
+
+  for end in spans.first_end()..events_before.size {
+    for start in spans.first_start(end)..=spans.last_start(end) {
+      weight = weight_before[end] - weight_before[start]
+      threshold = board.sieve.threshold(weight)
+
+      var passed: u32 = 0
+      for lane in 0..lane_count {
+        events = events_before[end][lane] - events_before[start][lane]
+        passed |= if events > threshold { u32(1) << lane } else { 0 }
+      }
+
+      if passed != 0 {
+        hint.cold_path()
+        board.offer(passed, events_before[start], events_before[end], weight)
+      }
+    }
+  }
+}
+
+// Scores one window in each map that has its bit set in `passed`.
+fn Leaderboard.offer(edit self, passed: u32, before_start: Lanes, before_end: Lanes, weight: Int) {
+  hint.no_inline()
+  for lane, edit best in @scores {
+    if (passed >> lane) & 1 == 0 { continue }
+    events = (before_end[lane] - before_start[lane]).to_int() else panic("events are whole numbers")
+    best = max(best, score(Tally { events, weight }, @total))
+  }
+
+  floor = @scores.min() else panic("a batch has at least one map")
+  if floor > @sieve.floor * sieve_growth { @sieve = Sieve.new(floor, @total) }
 }

@@ -1,0 +1,48 @@
+// Times scans of several shapes of map, each with 999 simulations and one planted cluster.
+
+import clusterscan { Limits }
+import random
+
+fn time(name: Str, place_count: Size, period_count: Size, mean: F64, limits: Limits) {
+  var rng = random.new(1)
+  spots = List.filled_by(place_count, _ => (rng.float(), rng.float()))
+  expected =
+    List.filled_by(place_count, _ => List.filled(period_count, mean * (0.2 + 1.6 * rng.float())))
+
+  // Rounding at random keeps the mean, and the noise is roughly that of real counts.
+  var counts = expected.map(row => row.map(level => {
+    noise = if level > 1.0 { level.sqrt() * rng.normal() } else { 0.0 }
+    (level + noise + rng.float()).to_int_clamped(0)
+  }))
+
+  counts[7][period_count - 1] += (10.0 + 12.0 * mean.sqrt()).to_int()
+    else panic("the mean is finite")
+
+  start = Clock.monotonic()
+  report = clusterscan.scan(
+    counts,
+    expected,
+    (a, b) => (spots[a].0 - spots[b].0).hypot(spots[a].1 - spots[b].1),
+    limits,
+    edit rng,
+  )
+  took = Clock.monotonic() - start
+  top = report.clusters[0]
+  Console.print(
+    "{name}: {took}, found {top.places} at p = {top.probability}, checksum {report.simulated_scores.sum()}"
+  )
+}
+
+fn main() {
+  time("100 places, 52 periods", 100, 52, 3.0, Limits { max_places: 10, max_periods: 8 })
+  time("1,000 places, 104 periods", 1000, 104, 3.0, Limits { max_places: 30, max_periods: 12 })
+  time("The same, with rare events", 1000, 104, 0.01, Limits { max_places: 30, max_periods: 12 })
+  time("The same, with 10^11 events", 1000, 104, 1e6, Limits { max_places: 30, max_periods: 12 })
+  time("3,000 places, 1 period", 3000, 1, 20.0, Limits { max_places: 1500 })
+  time("20 places, 1,000 periods", 20, 1000, 3.0, Limits { max_places: 5 })
+  time("10,000 places, 100 periods, ongoing", 10_000, 100, 0.5, Limits {
+    max_places: 50,
+    max_periods: 14,
+    ongoing_only: true,
+  })
+}

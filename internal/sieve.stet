@@ -1,0 +1,58 @@
+// Rules out weak windows without taking a log.
+//
+// The score is a convex function of a window's events and weight. So if two windows both score no
+// more than some floor, then so does any that lies on or under the straight line between them. A
+// sieve has such a line for each doubling of the weight.
+
+import ./grid { Tally }
+import ./score { score }
+
+// The lines are drawn for a slightly lower floor, which leaves room for rounding in the scores.
+const floor_margin = 0.999
+
+// They're also a little too shallow, so that rounding can't lift a threshold to the next event.
+const slope_margin = 1.0 - 1e-14
+
+data Line { from_weight: Int = 0, events: F64 = 0.0, slope: F64 = 0.0 }
+
+// A line's index is the number of leading zeros in the weights that it covers.
+pub type Sieve { pub readonly floor: F64, lines: [Line; 65] }
+
+pub fn Sieve.new(floor: F64, total: Tally) -> Sieve {
+  var lines = [Line {}; 65]
+  var from = Tally { events: 0, weight: 0 }
+  while from.weight < total.weight {
+    weight = min(max(1, 2 * from.weight), total.weight)
+    to = Tally { events: most_events(weight, from.events, floor * floor_margin, total), weight }
+    slope = slope_margin * F64(to.events - from.events) / F64(to.weight - from.weight)
+    lines[line_index(from.weight)] = Line {
+      from_weight: from.weight,
+      events: F64(from.events),
+      slope,
+    }
+
+    from = to
+  }
+
+  Sieve { floor, lines }
+}
+
+// A window of this weight can only score above the floor if it has more events than this.
+pub inline fn Sieve.threshold(self, weight: Int) -> F64 {
+  line = @lines[line_index(weight)]
+  line.events + (line.slope * F64(weight - line.from_weight)).floor()
+}
+
+inline fn line_index(weight: Int) -> Int { u64(weight).leading_zeros() }
+
+// The most events that a window of this weight can have without scoring above the floor, given a
+// number that's known to be safe.
+fn most_events(weight: Int, known_safe: Int, floor: F64, total: Tally) -> Int {
+  var safe = known_safe, too_many = total.events + 1
+  while too_many - safe > 1 {
+    events = safe + (too_many - safe) / 2
+    if score(Tally { events, weight }, total) <= floor { safe = events } else { too_many = events }
+  }
+
+  safe
+}

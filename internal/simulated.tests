@@ -1,0 +1,60 @@
+import ./model { World, is_close, random_world }
+import ./windows { Limits }
+
+// Scores every window of one map, adding up its cells afresh each time.
+fn plain_best_score(counts: [Int], grid: Grid, windows: Windows) -> F64 {
+  spans = windows.spans
+  var best = 0.0
+  for around in windows.around {
+    for neighborhood in around.neighborhoods {
+      for end in spans.first_end()..=grid.period_count {
+        for start in spans.first_start(end)..=spans.last_start(end) {
+          var tally = Tally { events: 0, weight: 0 }
+          for place in around.nearest[..neighborhood.size] {
+            row = place * grid.period_count
+            tally.events += counts[row + start..row + end].sum()
+            tally.weight += grid.weights[row + start..row + end].sum()
+          }
+
+          best = max(best, score(tally, grid.total))
+        }
+      }
+    }
+  }
+
+  best
+}
+
+fn simulated_map(grid: Grid, seed: u64, index: Int) -> List<Int> {
+  var rng = random.stream(seed, index)
+  redistribute(grid, edit rng)
+}
+
+test "each score is the model's best on that simulated map" (seed: u64) {
+  var rng = random.new(seed)
+  world = random_world(edit rng)
+  grid = Grid.new(world.counts, world.expected)
+  windows =
+    Windows.new(grid.place_count, grid.period_count, (a, b) => world.distances[a][b], world.limits)
+  for index, best in simulated_scores(grid, windows, rng.between(1, 20), seed) {
+    map = simulated_map(grid, seed, index)
+    counts = List.filled_by(grid.place_count, place => copy map.chunk(place, grid.period_count))
+    expect is_close(best, World { ..world, counts }.best_score([]))
+  }
+}
+
+test "the sieve and the lanes change no score, however many events there are" {
+  events = each(1, 2, 9, 300, 100_000, 1 << 53)
+  spread = each(0.0, 1.0, 12.0)
+  var rng = random.new(events), counts = List.filled(12, List.filled(6, 0))
+  counts[0][0] = events
+  grid = Grid.new(counts, counts.map(row => row.map(_ => (spread * rng.normal()).exp())))
+  windows = Windows.new(12, 6, (a, b) => F64(a * a - b * b).abs(), Limits { max_places: 12 })
+
+  // That's two full batches and part of a third.
+  map_count = 2 * lane_count + 3
+  expect simulated_scores(grid, windows, map_count, 7) == List.filled_by(
+    map_count,
+    index => plain_best_score(simulated_map(grid, 7, index), grid, windows),
+  )
+}
