@@ -59,7 +59,10 @@ fn best_scores(cells: [Lanes], size: Size, grid: Grid, windows: Windows) -> List
 
   period_count = grid.period_count
 
-  // What the neighborhood holds in all the periods before each one.
+  // A search for ongoing clusters may never reach the early periods.
+  skipped = windows.spans.first_start(windows.spans.first_end())
+
+  // What the neighborhood holds before each period, apart from the skipped ones.
   var events_before = List.filled(period_count + 1, [0.0; lane_count])
   var weight_before = List.filled(period_count + 1, 0)
   for around in windows.around {
@@ -70,10 +73,10 @@ fn best_scores(cells: [Lanes], size: Size, grid: Grid, windows: Windows) -> List
     for neighborhood in around.neighborhoods {
       for place in around.nearest[added..neighborhood.size] {
         add_place(
-          edit events_before[1..],
-          edit weight_before[1..],
-          cells.chunk(place, period_count),
-          grid.weights.chunk(place, period_count),
+          edit events_before[skipped + 1..],
+          edit weight_before[skipped + 1..],
+          cells.chunk(place, period_count)[skipped..],
+          grid.weights.chunk(place, period_count)[skipped..],
         )
       }
 
