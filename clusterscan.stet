@@ -66,11 +66,49 @@ pub fn scan(
   simulations: Size = 999,
   max_clusters: Size = 10,
 ) -> Report fails Problem {
+  claim if succeeds {
+    every i, cluster in result.clusters {
+      every earlier in result.clusters[..i] { not share_a_cell(cluster, earlier) }
+    }
+  }
+
+  claim if succeeds { result.clusters.size <= max_clusters }
+  claim if succeeds {
+    every cluster in result.clusters { is_within(cluster, limits, counts[0].size) }
+  }
+
+  claim if succeeds { result.simulated_scores.size == simulations }
+  claim if succeeds {
+    every cluster in result.clusters {
+      cluster.probability
+        == F64(1 + result.simulated_scores.count(best => best >= cluster.score))
+          / F64(1 + simulations)
+    }
+  }
+
+  claim if succeeds {
+    every cluster in result.clusters { 0.0 < cluster.probability <= 1.0 }
+  }
+
   map = Grid.new(counts, expected)
   allowed = Windows.new(map.place_count, map.period_count, distance, limits)
   scores = simulated_scores(map, allowed, simulations, rng.next())
   clusters = strongest(map, allowed, max_clusters).map(found => judge(found, map, scores))
   Report { clusters, simulated_scores: scores }
+}
+
+pub spec fn share_a_cell(a: Cluster, b: Cluster) -> Bool {
+  any place in a.places { b.places.has(place) }
+    and any period in a.first_period..=a.last_period { b.first_period <= period <= b.last_period }
+}
+
+pub spec fn is_within(cluster: Cluster, limits: Limits, period_count: Int) -> Bool {
+  1 <= cluster.places.size <= limits.max_places
+    and cluster.radius <= limits.max_radius
+    and limits.min_periods <= cluster.last_period - cluster.first_period + 1 <= limits.max_periods
+    and 0 <= cluster.first_period
+    and cluster.last_period < period_count
+    and (not limits.ongoing_only or cluster.last_period == period_count - 1)
 }
 
 fn judge(found: Candidate, map: Grid, scores: [F64]) -> Cluster {
@@ -90,5 +128,7 @@ fn judge(found: Candidate, map: Grid, scores: [F64]) -> Cluster {
 // The observed map counts as one of the maps, and a tie counts against the cluster. So luck gives a
 // probability of p or less at most p of the time.
 fn probability(strength: F64, scores: [F64]) -> F64 {
+  claim 0.0 < result <= 1.0
+
   F64(1 + scores.count(best => best >= strength)) / F64(1 + scores.size)
 }

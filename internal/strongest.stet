@@ -3,7 +3,7 @@
 import parallel
 import ./grid { Grid, Tally }
 import ./score { score }
-import ./windows { Windows }
+import ./windows { Spans, Windows }
 
 // A window that has more events than expected. It covers the periods `start..end`.
 pub data Candidate {
@@ -16,8 +16,23 @@ pub data Candidate {
   score: F64,
 }
 
+pub spec fn Candidate.is_allowed(self, spans: Spans) -> Bool {
+  1 <= @places.size <= spans.limits.max_places
+    and @radius <= spans.limits.max_radius
+    and spans.limits.min_periods <= @end - @start <= spans.limits.max_periods
+    and 0 <= @start
+    and @end <= spans.period_count
+    and (not spans.limits.ongoing_only or @end == spans.period_count)
+}
+
 // Returns the strongest window, then the strongest that doesn't overlap it, and so on.
-pub fn strongest(grid: Grid, windows: Windows, max_count: Int) -> List<Candidate> {
+pub fn strongest(grid: Grid, windows: Windows, max_count: Size) -> List<Candidate> {
+  claim result.size <= max_count
+  claim every candidate in result { candidate.is_allowed(windows.spans) }
+  claim every i, candidate in result {
+    every earlier in result[..i] { not overlap(candidate, earlier) }
+  }
+
   var found = List<Candidate>()
   var leaders =
     parallel.filled_by(grid.place_count, center => { best_around(center, grid, windows, found) })
@@ -74,6 +89,8 @@ data Running { events: Int = 0, weight: Int = 0, taken_cells: Int = 0 }
 
 // The strongest window around one center that overlaps none of those taken.
 fn best_around(center: Size, grid: Grid, windows: Windows, taken: [Candidate]) -> Candidate? {
+  claim if result is some(found) { found.is_allowed(windows.spans) }
+
   around = windows.around[center]
   spans = windows.spans
   var before = List.filled(grid.period_count + 1, Running {})
@@ -85,7 +102,7 @@ fn best_around(center: Size, grid: Grid, windows: Windows, taken: [Candidate]) -
 
     added = neighborhood.size
 
-    for end in spans.first_end()..=grid.period_count {
+    for end in spans.first_end()..=spans.period_count {
       for start in spans.first_start(end)..=spans.last_start(end) {
         if before[end].taken_cells > before[start].taken_cells { continue }
 

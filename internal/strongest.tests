@@ -3,7 +3,7 @@ import ./model { Window, is_close, random_world }
 import ./windows { Limits }
 
 // Searches places that are a mile apart along a road.
-fn on_a_road(counts: [List<Int>], expected: [List<F64>], max_count: Int) -> List<Window> {
+fn on_a_road(counts: [List<Int>], expected: [List<F64>], max_count: Size) -> List<Window> {
   grid = Grid.new(counts, expected)
   limits = Limits { max_places: 3 }
   windows = Windows.new(grid.place_count, grid.period_count, (a, b) => F64(a - b).abs(), limits)

@@ -24,9 +24,16 @@ pub data Neighborhood { size: Size, radius: F64 }
 pub data Surroundings { nearest: List<Int>, neighborhoods: List<Neighborhood> }
 
 // A span runs from its start up to its end, which it doesn't include.
-pub type Spans { period_count: Size, limits: Limits }
+pub type Spans { pub readonly period_count: Size, pub readonly limits: Limits }
 
 pub type Windows { pub readonly around: List<Surroundings>, pub readonly spans: Spans }
+  claim every each in @around { each.is_within(@spans.limits) }
+
+pub spec fn Surroundings.is_within(self, limits: Limits) -> Bool {
+  every neighborhood in @neighborhoods {
+    1 <= neighborhood.size <= limits.max_places and neighborhood.radius <= limits.max_radius
+  }
+}
 
 pub fn Windows.new(
   place_count: Size,
@@ -34,11 +41,15 @@ pub fn Windows.new(
   distance: pure fn(Int, Int) -> F64,
   limits: Limits,
 ) -> Windows {
+  claim if succeeds {
+    identical(result.spans.limits, limits) and result.spans.period_count == period_count
+  }
+
   if limits.max_radius.is_nan() or limits.max_radius < 0.0 { fail Problem.bad_radius }
   if limits.min_periods > min(limits.max_periods, period_count) { fail Problem.no_time_span }
 
   around = parallel.filled_by(place_count, center => {
-    grow(center, neighbors(center, place_count, distance, limits.max_radius), limits.max_places)
+    grow(center, neighbors(center, place_count, distance, limits.max_radius), limits)
   })
 
   Windows { around, spans: Spans { period_count, limits } }
@@ -53,6 +64,10 @@ fn neighbors(
   distance: pure fn(Int, Int) -> F64,
   max_radius: F64,
 ) -> List<Neighbor> {
+  claim if succeeds {
+    every neighbor in result { neighbor.distance <= max_radius }
+  }
+
   var found = List<Neighbor>()
   for place in 0..place_count {
     if place == center { continue }
@@ -67,10 +82,14 @@ fn neighbors(
 
 // Places that are equally far away join together, so that their numbering doesn't decide which of
 // them can be in a cluster.
-fn grow(center: Size, others: [Neighbor], max_places: Positive) -> Surroundings {
+fn grow(center: Size, others: [Neighbor], limits: Limits) -> Surroundings {
+  proved require limits.max_radius >= 0.0
+  proved require every neighbor in others { neighbor.distance <= limits.max_radius }
+  claim result.is_within(limits)
+
   var nearest: List<Int> = [center]
   var neighborhoods: List<Neighborhood> = [Neighborhood { size: 1, radius: 0.0 }]
-  for at, neighbor in others.first_items(max_places - 1) {
+  for at, neighbor in others.first_items(limits.max_places - 1) {
     nearest.push(neighbor.place)
     is_tied = others.get(at + 1) is some(next) and next.distance == neighbor.distance
     if not is_tied {

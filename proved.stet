@@ -1,0 +1,40 @@
+// A function that takes a closure is only proved for the closures that it's given. This gives
+// `scan` one that can return anything for any pair of places, so that its claims hold for all
+// distances.
+
+import random { Rng }
+import ./clusterscan { Limits, Report, scan }
+
+pub fn scan_any_distances(
+  counts: [List<Int>],
+  expected: [List<F64>],
+  distances: [List<F64>],
+  limits: Limits,
+  edit rng: Rng,
+  simulations: Size,
+  max_clusters: Size,
+) -> Report {
+  // No event is reported twice.
+  claim if succeeds {
+    every i, a in result.clusters {
+      every j, b in result.clusters {
+        every place in a.places {
+          i == j
+            or not b.places.has(place)
+            or a.last_period < b.first_period
+            or b.last_period < a.first_period
+        }
+      }
+    }
+  }
+
+  scan(
+    counts,
+    expected,
+    (from, to) => distances[from][to],
+    limits,
+    edit rng,
+    simulations,
+    max_clusters,
+  )
+}
