@@ -43,12 +43,10 @@ pub fn Grid.new(counts: [List<Int>], expected: [List<F64>]) -> Grid {
   for place, row in counts {
     invariant events == flat_counts.sum() and events == counts[..place].sum(done => done.sum())
     invariant levels.size == flat_counts.size
-    invariant events == 0 or (events > 0 and levels.any(level => level > 0.0))
 
     for period, count in row {
       invariant events == flat_counts.sum()
       invariant events == counts[..place].sum(done => done.sum()) + row[..period].sum()
-      invariant levels.size == flat_counts.size
       invariant events == 0 or (events > 0 and levels.any(level => level > 0.0))
 
       level = expected[place][period]
