@@ -3,7 +3,6 @@
 // Maps are searched in batches, side by side in the lanes of vectors. They share each window's
 // weight, and the few windows that get through a sieve are the only ones that are scored.
 
-import hint
 import parallel
 import random
 import ./grid { Grid, Tally }
@@ -127,7 +126,6 @@ simd fn search_spans(
       }
 
       if passed != 0 {
-        hint.cold_path()
         board.offer(passed, events_before[start], events_before[end], weight)
       }
     }
@@ -136,7 +134,6 @@ simd fn search_spans(
 
 // Scores one window in each map that has its bit set in `passed`.
 fn Leaderboard.offer(edit self, passed: u32, before_start: Lanes, before_end: Lanes, weight: Int) {
-  hint.no_inline()
   for lane, edit best in @scores {
     if (passed >> lane) & 1 == 0 { continue }
     events = (before_end[lane] - before_start[lane]).to_int() else panic("events are whole numbers")
