@@ -14,3 +14,14 @@
 5. Nothing stronger is missed: each cluster is the strongest one that overlaps none of those before it, and its numbers are those of its members.
 6. On maps where nothing is going on, a probability of 5% or less comes up no more than 5% of the time.
 7. The same data and random numbers give the same report, on any number of cores.
+
+## Other rules
+- Among equal scores, the cluster with fewer places wins, then the one with fewer periods, then the lower-numbered center, and then the earlier span.
+- Places that are equally far from a center are listed in numerical order.
+- A place's distance to itself is never asked for.
+- A center is a neighborhood by itself, even if other places are at distance zero from it.
+- A map with no events, or with exactly the expected ones, gives a report with no clusters.
+- With `simulations: 0`, clusters are still found, and every probability is 1.
+- A scan takes one number from the generator, and a refused scan takes none.
+- Expected levels are rounded up to steps of less than 10^-18 of their total, so a positive level never counts as zero.
+- A `max_places`, `min_periods` or `max_periods` below 1, or a negative `simulations` or `max_clusters`, is the caller's bug. Its type rules it out, so it's a compile error or a panic, and not a `Problem`.

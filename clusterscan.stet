@@ -18,10 +18,16 @@ import ./internal/simulated { simulated_scores }
 import ./internal/strongest { Candidate, strongest }
 import ./internal/windows { Windows }
 
+// Which neighborhoods and time spans may be clusters. Only `max_places` has no default.
+pub type Limits = windows.Limits
+
+// A whole number that's at least 1.
 pub type Positive = windows.Positive
 
-pub type Limits = windows.Limits
+// Why a scan was refused. It prints as a sentence that names the cell or the limit at fault.
 pub type Problem = problem.Problem
+
+// One place in one period.
 pub type Cell = problem.Cell
 
 // Some neighboring places over a span of periods. Places and periods are numbered from 0.
