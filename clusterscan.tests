@@ -1,5 +1,6 @@
 import random
 import ./internal/model { Window, World, is_close, random_world }
+import ./internal/redistribute { redistribute }
 
 fn miles_apart(a: Int, b: Int) -> F64 { F64(a - b).abs() }
 
@@ -73,6 +74,64 @@ test "a report agrees with the model" (seed: u64, simulations: u8) {
   }
 
   expect world.best_score(taken) == 0.0
+}
+
+test "each simulated map gets the model's search, under all of the caller's limits" (seed: u64) {
+  var rng = random.new(seed), twin = random.new(seed)
+  world = random_world(edit rng)
+  map = Grid.new(world.counts, world.expected)
+  streams = twin.next()
+  for index, best in scan_world(world, seed, rng.between(1, 20)).simulated_scores {
+    var stream = random.stream(streams, index)
+    expect is_close(best, world.with_cells(redistribute(map, edit stream)).best_score([]))
+  }
+}
+
+// The best score and the chance of each way that three events can land on a map.
+fn every_outcome(world: World) -> List<(F64, F64)> {
+  levels = world.expected.flatten()
+  var outcomes = List<(F64, F64)>()
+  for way in 0..levels.size.pow(3) {
+    var cells = List.filled(levels.size, 0), chance = 1.0
+    for event in 0..3 {
+      cell = way / levels.size.pow(event) % levels.size
+      cells[cell] += 1
+      chance *= levels[cell] / levels.sum()
+    }
+
+    outcomes.push((world.with_cells(cells).best_score([]), chance))
+  }
+
+  outcomes
+}
+
+// Unlike the test above, this one knows nothing of how the package makes its maps.
+test "simulated scores come up as often as they do over all possible maps, under each limit" {
+  limits = each(
+    Limits { max_places: 3 },
+    Limits { max_places: 1 },
+    Limits { max_places: 3, max_radius: 1.0 },
+    Limits { max_places: 3, min_periods: 2 },
+    Limits { max_places: 3, max_periods: 1 },
+    Limits { max_places: 3, ongoing_only: true },
+  )
+  world = World {
+    counts: [[0, 3], [0, 0], [0, 0]],
+    expected: [[1.0, 2.0], [1.5, 3.0], [0.7, 2.5]],
+    distances: [[0.0, 1.0, 3.0], [1.0, 0.0, 2.0], [3.0, 2.0, 0.0]],
+    limits,
+  }
+
+  outcomes = every_outcome(world)
+  scores = scan_world(world, 8, 4000).simulated_scores
+  for (bar, _) in outcomes {
+    exact = outcomes.sum(((best, chance)) => if best >= bar - 1e-9 { chance } else { 0.0 })
+
+    // A right simulation strays this far less than once in 5,000 seeds.
+    expect (F64(scores.count(best => best >= bar - 1e-9)) / 4000.0 - exact).abs() < 0.035
+  }
+
+  expect scores.all(found => outcomes.any(((best, _)) => is_close(found, best)))
 }
 
 test "a lone event is no surprise, since every simulated map ties with it" {

@@ -41,6 +41,12 @@ pub fn random_world(edit rng: Rng) -> World {
   World { counts, expected, distances, limits }
 }
 
+// The same world with other counts, which are listed place by place.
+pub fn World.with_cells(self, cells: [Int]) -> World {
+  counts = List.filled_by(@counts.size, place => copy cells.chunk(place, @counts[0].size))
+  World { ..self, counts }
+}
+
 pub fn World.discs(self) -> List<List<Int>> {
   places = List.filled_by(@counts.size, place => place)
   var discs = List<List<Int>>()

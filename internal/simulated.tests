@@ -1,4 +1,4 @@
-import ./model { World, is_close, random_world }
+import ./model { is_close, random_world }
 import ./windows { Limits }
 
 // Scores every window of one map, adding up its cells afresh each time.
@@ -37,9 +37,7 @@ test "each score is the model's best on that simulated map" (seed: u64) {
   windows =
     Windows.new(grid.place_count, grid.period_count, (a, b) => world.distances[a][b], world.limits)
   for index, best in simulated_scores(grid, windows, rng.between(1, 20), seed) {
-    map = simulated_map(grid, seed, index)
-    counts = List.filled_by(grid.place_count, place => copy map.chunk(place, grid.period_count))
-    expect is_close(best, World { ..world, counts }.best_score([]))
+    expect is_close(best, world.with_cells(simulated_map(grid, seed, index)).best_score([]))
   }
 }
 
