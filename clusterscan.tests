@@ -189,6 +189,55 @@ test "the same random numbers give the same report, and later ones give other ma
     != first.simulated_scores
 }
 
+test "a scan takes one number from the generator, however much it simulates" (seed: u64) {
+  var rng = random.new(seed), twin = random.new(seed)
+  world = random_world(edit rng)
+  _ = random_world(edit twin)
+  _ = scan(world.counts, world.expected, miles_apart, world.limits, edit rng, each(0, 1, 17))
+  _ = twin.next()
+  expect rng.next() == twin.next()
+}
+
+test "by default, a scan simulates 999 maps and reports the 10 strongest clusters" {
+  counts: List<List<Int>> = List.filled_by(12, place => [20 + place, 0])
+  levels = List.filled(12, List.filled(2, 1.0))
+  limits = Limits { max_places: 1 }
+  var rng = random.new(9), twin = random.new(9)
+  report = scan(counts, levels, miles_apart, limits, edit rng)
+  all = scan(counts, levels, miles_apart, limits, edit twin, simulations: 999, max_clusters: 99)
+  expect all.clusters.size == 12
+  expect report == Report { ..all, clusters: copy all.clusters[..10] }
+}
+
+test "by default, only the number of places is limited" {
+  expect Limits { max_places: 2 } == Limits {
+    max_places: 2,
+    max_radius: F64.infinity(),
+    min_periods: 1,
+    max_periods: Int.max_value(),
+    ongoing_only: false,
+  }
+}
+
+test "with no simulations every probability is 1, and with no clusters the maps are still searched" {
+  var rng = random.new(10)
+  counts: List<List<Int>> = [[50, 0, 40]]
+  levels: List<List<F64>> = [[1.0, 9.0, 1.0]]
+  limits = Limits { max_places: 1 }
+  unjudged = scan(counts, levels, miles_apart, limits, edit rng, simulations: 0)
+  expect unjudged.clusters.map(cluster => cluster.probability) == [1.0, 1.0]
+
+  empty = scan(counts, levels, miles_apart, limits, edit rng, simulations: 5, max_clusters: 0)
+  expect empty.clusters.is_empty() and empty.simulated_scores.any(best => best > 0.0)
+}
+
+test "a map with exactly the expected events has no clusters" (seed: u64) {
+  var rng = random.new(seed)
+  world = random_world(edit rng)
+  expected = world.counts.map(row => row.map(count => F64(count)))
+  expect scan_world(World { ..world, expected }, seed, 1).clusters.is_empty()
+}
+
 test "a map with no events has no clusters" {
   var rng = random.new(6)
   level = each(0.0, 1.0)
@@ -196,11 +245,50 @@ test "a map with no events has no clusters" {
   expect report == Report { clusters: [], simulated_scores: [0.0, 0.0] }
 }
 
-test "a refusal says what's wrong, and where" {
-  var rng = random.new(7), message = ""
-  _ = scan([[0, 2]], [[1.0, 0.0]], miles_apart, Limits { max_places: 1 }, edit rng) catch e {
-    message = "{e}"
+// Returns the message of a scan's refusal, and expects it to have left the generator alone.
+fn refusal(world: World) -> Text? {
+  var rng = random.new(7), twin = random.new(7)
+  _ = scan(
+    world.counts,
+    world.expected,
+    (a, b) => world.distances[a][b],
+    world.limits,
+    edit rng,
+  ) catch e {
+    expect rng.next() == twin.next()
+    return "{e}"
   }
 
-  expect message == "there are events at place 0, period 1, where the expected level is zero"
+  none
+}
+
+test "a refusal says what's wrong and where, and takes no random number" {
+  good = World {
+    counts: [[0, 2], [1, 0]],
+    expected: [[1.0, 1.0], [1.0, 1.0]],
+    distances: [[F64.nan(), 1.0], [1.0, -1.0]],
+    limits: Limits { max_places: 2 },
+  }
+
+  // A place's distance to itself is never asked for.
+  expect refusal(good) is none
+
+  expect refusal(World { ..good, counts: [], expected: [] })
+    == "a map needs at least one place and one period"
+  expect refusal(World { ..good, expected: [[1.0, 1.0], [1.0]] })
+    == "the counts and expected levels must all cover the same places and periods"
+  expect refusal(World { ..good, counts: [[0, 2], [-1, 0]] })
+    == "the count at place 1, period 0 is negative"
+  expect refusal(World { ..good, expected: [[1.0, 1.0], [-1.0, 1.0]] })
+    == "the expected level at place 1, period 0 is negative or isn't finite"
+  expect refusal(World { ..good, expected: [[1.0, 0.0], [1.0, 1.0]] })
+    == "there are events at place 0, period 1, where the expected level is zero"
+  expect refusal(World { ..good, counts: [[0, 1 << 53], [1, 0]] })
+    == "the counts add up to more than 2^53"
+  expect refusal(World { ..good, distances: [[0.0, 1.0], [-1.0, 0.0]] })
+    == "the distance from place 1 to place 0 is negative or NaN"
+  expect refusal(World { ..good, limits: Limits { max_places: 2, max_radius: -1.0 } })
+    == "max_radius is negative or NaN"
+  expect refusal(World { ..good, limits: Limits { max_places: 2, min_periods: 3 } })
+    == "min_periods is more than max_periods, or than the map has"
 }
