@@ -17,6 +17,10 @@ fn scan_world(world: World, seed: u64, simulations: Size) -> Report {
   )
 }
 
+fn Cluster.window(self) -> Window {
+  Window { places: @places.sorted(), first: @first_period, last: @last_period }
+}
+
 test "a planted cluster is found, with its members and its excess" {
   counts: List<List<Int>> = [
     [2, 2, 2, 2],
@@ -52,12 +56,7 @@ test "a report agrees with the model" (seed: u64, simulations: u8) {
 
   var taken = List<Window>()
   for cluster in report.clusters {
-    window = Window {
-      places: cluster.places.sorted(),
-      first: cluster.first_period,
-      last: cluster.last_period,
-    }
-
+    window = cluster.window()
     expect world.windows().has(window) and not taken.any(other => window.overlaps(other))
     expect is_close(cluster.score, world.best_score(taken))
     expect is_close(cluster.score, world.score(window))
@@ -74,6 +73,39 @@ test "a report agrees with the model" (seed: u64, simulations: u8) {
   }
 
   expect world.best_score(taken) == 0.0
+}
+
+test "ties go to fewer places, fewer periods, the lower center and then the earlier span" (
+  seed: u64,
+) {
+  // Where every cell expects the same, windows tie if they have as many cells and as many events.
+  var rng = random.new(seed)
+  drawn = random_world(edit rng)
+  world = World {
+    ..drawn,
+    counts: drawn.counts.map(row => row.map(_ => 3 * rng.below(2))),
+    expected: drawn.expected.map(row => row.map(_ => 1.0)),
+  }
+
+  var taken = List<Window>()
+  for cluster in scan_world(world, seed, 0).clusters {
+    window = cluster.window()
+    center = cluster.places[0]
+    for rival_center in 0..world.counts.size {
+      for rival in world.windows_around(rival_center) {
+        is_tied = rival.places.size * rival.length() == window.places.size * window.length()
+          and world.observed_in(rival) == cluster.observed
+        if is_tied and not taken.any(other => rival.overlaps(other)) {
+          expect (window.places.size, window.length(), center, window.first)
+            <= (rival.places.size, rival.length(), rival_center, rival.first)
+        }
+      }
+    }
+
+    listed = cluster.places[1..].map(place => (world.distances[center][place], place))
+    expect listed.is_sorted()
+    taken.push(window)
+  }
 }
 
 test "each simulated map gets the model's search, under all of the caller's limits" (seed: u64) {

@@ -47,24 +47,25 @@ pub fn World.with_cells(self, cells: [Int]) -> World {
   World { ..self, counts }
 }
 
-pub fn World.discs(self) -> List<List<Int>> {
+fn World.discs_around(self, center: Int) -> List<List<Int>> {
   places = List.filled_by(@counts.size, place => place)
-  var discs = List<List<Int>>()
-  for center in places {
-    discs.push([center])
-    for radius in @distances[center] {
-      if radius == F64.infinity() or radius > @limits.max_radius { continue }
-      discs.push(places.filter(place => place == center or @distances[center][place] <= radius))
-    }
+  var discs: List<List<Int>> = [[center]]
+  for radius in @distances[center] {
+    if radius == F64.infinity() or radius > @limits.max_radius { continue }
+    discs.push(places.filter(place => place == center or @distances[center][place] <= radius))
   }
 
   discs.filter(disc => disc.size <= @limits.max_places)
 }
 
 pub fn World.windows(self) -> List<Window> {
+  List.filled_by(@counts.size, center => @windows_around(center)).flatten()
+}
+
+pub fn World.windows_around(self, center: Int) -> List<Window> {
   period_count = @counts[0].size
   var windows = List<Window>()
-  for places in @discs() {
+  for places in @discs_around(center) {
     for first in 0..period_count {
       for last in first..period_count {
         if @limits.ongoing_only and last != period_count - 1 { continue }
@@ -77,6 +78,8 @@ pub fn World.windows(self) -> List<Window> {
 
   windows
 }
+
+pub fn Window.length(self) -> Int { @last - @first + 1 }
 
 pub fn Window.overlaps(self, other: Window) -> Bool {
   for place in @places {
