@@ -24,6 +24,22 @@ test "draws follow the exact distribution" {
   }
 }
 
+// A binomial draw only uses ratios of large gamma draws, which hide most of a slip in them.
+test "gamma draws follow the exact distribution" {
+  shape = each(1, 2, 30)
+  var rng = random.new(3)
+  for rank, draw in List.filled_by(draws, _ => gamma(F64(shape), edit rng)).sorted_by(x => x) {
+    // A draw is larger than this one as often as a Poisson count with this mean is below the shape.
+    var term = (-draw).exp(), larger = 0.0
+    for count in 0..shape {
+      larger += term
+      term *= draw / F64(count + 1)
+    }
+
+    expect (F64(rank) / F64(draws) - (1.0 - larger)).abs() < max_gap
+  }
+}
+
 test "huge numbers of trials have the right mean and variance" {
   (trials, chance) = each((1_000_000_000, 0.25), (1 << 53, 0.5), (1 << 53, 1e-15), (1 << 53, 1e-13))
   var rng = random.new(2)

@@ -18,6 +18,13 @@ test "a level that's tiny beside the rest still has some weight" {
   expect to_weights([1e300, 1e-300, 0.0])[1..] == [1, 0]
 }
 
+test "levels are rounded up, to steps of less than 10^-18 of their total" {
+  largest = each(1.0, 1.49, 1.99)
+  weights = to_weights([largest, 2.25.ldexp(-60)])
+  expect weights.sum() > 1_000_000_000_000_000_000
+  expect weights == [largest.ldexp(60).to_int_clamped(0), 3]
+}
+
 test "a map may expect nothing, if it has no events" {
   expect Grid.new([[0, 0]], [[0.0, -0.0]]).total == Tally { events: 0, weight: 0 }
 }
