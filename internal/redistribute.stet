@@ -18,6 +18,9 @@ pub fn redistribute(grid: Grid, edit rng: Rng) -> List<Int> {
       0
     } else if weight == weight_left {
       events_left
+    } else if weight > weight_left - weight {
+      // A chance near 1 would round away the later cells' share, so that share is what's drawn.
+      events_left - binomial(events_left, F64(weight_left - weight) / F64(weight_left), edit rng)
     } else {
       binomial(events_left, F64(weight) / F64(weight_left), edit rng)
     }

@@ -31,3 +31,17 @@ test "cells vary and covary as they do in a multinomial distribution" {
     }
   }
 }
+
+test "a cell with a tiny level gets its share, before or after one that has nearly all the weight" {
+  tiny_cell = each(0, 1)
+  level = each(5e-17, 1.6e-16, 3e-15)
+  var levels: List<F64> = [1.0, 1.0], counts: List<Int> = [1 << 53, 1 << 53]
+  (levels[tiny_cell], counts[tiny_cell]) = (level, 0)
+  grid = Grid.new([counts], [levels])
+  var rng = random.new(4)
+  mean = F64(List.filled_by(10_000, _ => redistribute(grid, edit rng)[tiny_cell]).sum()) / 10_000.0
+
+  // That's four standard errors, and one step of the weights.
+  share = level.ldexp(53)
+  expect (mean - share).abs() < 0.04 * share.sqrt() + 1.0 / 128.0
+}
