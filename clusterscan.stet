@@ -11,6 +11,7 @@
 pub module
 
 import random { Rng }
+import ./internal/discs { are_distinct_places, is_disc }
 import ./internal/grid { Grid }
 import ./internal/problem
 import ./internal/score { excess_events, expected_events }
@@ -81,6 +82,13 @@ pub fn scan(
   claim if succeeds { result.clusters.size <= max_clusters }
   claim if succeeds {
     every cluster in result.clusters { is_within(cluster, limits, counts[0].size) }
+  }
+
+  claim if succeeds {
+    every cluster in result.clusters {
+      are_distinct_places(cluster.places, counts.size)
+        and is_disc(cluster.places, cluster.radius, counts.size, distance)
+    }
   }
 
   claim if succeeds { result.simulated_scores.size == simulations }

@@ -28,13 +28,29 @@ pub fn scan_any_distances(
     }
   }
 
+  // A cluster only has places that are on the map, each once, and none beyond `max_radius`.
+  claim if succeeds {
+    every cluster in result.clusters {
+      every at, place in cluster.places {
+        0 <= place < counts.size
+          and not cluster.places[..at].has(place)
+          and (at == 0 or look_up(distances, cluster.places[0], place) <= limits.max_radius)
+      }
+    }
+  }
+
   scan(
     counts,
     expected,
-    (from, to) => distances[from][to],
+    (from, to) => look_up(distances, from, to),
     limits,
     edit rng,
     simulations,
     max_clusters,
   )
+}
+
+// This can't panic, so no claim has to assume that a distance exists.
+fn look_up(distances: [List<F64>], from: Int, to: Int) -> F64 {
+  distances.get(from)?.get(to) else F64.nan()
 }

@@ -28,6 +28,7 @@ pub type Grid {
 
 pub fn Grid.new(counts: [List<Int>], expected: [List<F64>]) -> Grid {
   claim if succeeds { result.total.events == counts.sum(row => row.sum()) }
+  claim if succeeds { result.place_count == counts.size }
   claim if succeeds { counts.size > 0 and result.period_count == counts[0].size }
 
   period_count = counts.first()?.size else 0

@@ -25,10 +25,20 @@ pub spec fn Candidate.is_allowed(self, spans: Spans) -> Bool {
     and (not spans.limits.ongoing_only or @end == spans.period_count)
 }
 
+// Its places and radius are those of one of its center's neighborhoods.
+pub spec fn Candidate.is_a_neighborhood(self, windows: Windows) -> Bool {
+  @center < windows.around.size
+    and @places.is_prefix_of(windows.around[@center].nearest)
+    and any neighborhood in windows.around[@center].neighborhoods {
+      neighborhood.size == @places.size and identical(neighborhood.radius, @radius)
+    }
+}
+
 // Returns the strongest window, then the strongest that doesn't overlap it, and so on.
 pub fn strongest(grid: Grid, windows: Windows, max_count: Size) -> List<Candidate> {
   claim result.size <= max_count
   claim every candidate in result { candidate.is_allowed(windows.spans) }
+  claim every candidate in result { candidate.is_a_neighborhood(windows) }
   claim every i, candidate in result {
     every earlier in result[..i] { not overlap(candidate, earlier) }
   }
@@ -90,6 +100,7 @@ data Running { events: Int = 0, weight: Int = 0, taken_cells: Int = 0 }
 // The strongest window around one center that overlaps none of those taken.
 fn best_around(center: Size, grid: Grid, windows: Windows, taken: [Candidate]) -> Candidate? {
   claim if result is some(found) { found.is_allowed(windows.spans) }
+  claim if result is some(found) { found.center == center and found.is_a_neighborhood(windows) }
 
   around = windows.around[center]
   spans = windows.spans

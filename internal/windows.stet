@@ -1,6 +1,7 @@
 // The windows that a search looks through. A window is a neighborhood over a span of periods.
 
 import parallel
+import ./discs { are_distinct_places, is_disc, is_in_reach, measured }
 import ./problem { Problem }
 
 pub type Positive = Int where it >= 1
@@ -28,10 +29,31 @@ pub type Spans { pub readonly period_count: Size, pub readonly limits: Limits }
 
 pub type Windows { pub readonly around: List<Surroundings>, pub readonly spans: Spans }
   claim every each in @around { each.is_within(@spans.limits) }
+  claim every center, each in @around { each.is_nested_around(center, @around.size) }
 
 pub spec fn Surroundings.is_within(self, limits: Limits) -> Bool {
   every neighborhood in @neighborhoods {
     1 <= neighborhood.size <= limits.max_places and neighborhood.radius <= limits.max_radius
+  }
+}
+
+// The center comes first, no place is listed twice, and each neighborhood adds to the one before.
+pub spec fn Surroundings.is_nested_around(self, center: Int, place_count: Int) -> Bool {
+  @nearest.size > 0
+    and @nearest[0] == center
+    and are_distinct_places(@nearest, place_count)
+    and (every neighborhood in @neighborhoods { 1 <= neighborhood.size <= @nearest.size })
+    and every i in 1..@neighborhoods.size { @neighborhoods[i - 1].size < @neighborhoods[i].size }
+}
+
+pub spec fn Surroundings.has_only_discs(
+  self,
+  place_count: Int,
+  distance: pure fn(Int, Int) -> F64,
+) -> Bool {
+  every neighborhood in @neighborhoods {
+    neighborhood.size <= @nearest.size
+      and is_disc(@nearest[..neighborhood.size], neighborhood.radius, place_count, distance)
   }
 }
 
@@ -45,14 +67,58 @@ pub fn Windows.new(
     identical(result.spans.limits, limits) and result.spans.period_count == period_count
   }
 
+  claim if succeeds {
+    result.around.size == place_count
+      and every each in result.around { each.has_only_discs(place_count, distance) }
+  }
+
   if limits.max_radius.is_nan() or limits.max_radius < 0.0 { fail Problem.bad_radius }
   if limits.min_periods > min(limits.max_periods, period_count) { fail Problem.no_time_span }
 
   around = parallel.filled_by(place_count, center => {
-    grow(center, neighbors(center, place_count, distance, limits.max_radius), limits)
+    surroundings(center, place_count, distance, limits)
   })
 
+  // The prover only carries the passes' claims out of the loop when it's asked for each.
+  prove around.size == place_count
+  prove every each in around { each.is_within(limits) }
+  prove every center, each in around { each.is_nested_around(center, place_count) }
+  prove every each in around { each.has_only_discs(place_count, distance) }
   Windows { around, spans: Spans { period_count, limits } }
+}
+
+fn surroundings(
+  center: Size,
+  place_count: Size,
+  distance: pure fn(Int, Int) -> F64,
+  limits: Limits,
+) -> Surroundings {
+  proved require center < place_count and limits.max_radius >= 0.0
+  claim if succeeds { result.is_within(limits) }
+  claim if succeeds { result.is_nested_around(center, place_count) }
+  claim if succeeds { result.has_only_discs(place_count, distance) }
+
+  others = neighbors(center, place_count, distance, limits.max_radius)
+  around = grow(center, others, limits)
+
+  // The others are sorted and no tie is split, so no place within a radius is left out.
+  prove every neighborhood in around.neighborhoods {
+    every at, neighbor in others {
+      if neighborhood.size > 1 and neighbor.distance <= neighborhood.radius {
+        at + 1 < neighborhood.size and around.nearest[..neighborhood.size][at + 1] == neighbor.place
+      }
+    }
+  }
+
+  prove every neighborhood in around.neighborhoods {
+    every neighbor in others {
+      if neighborhood.size > 1 and neighbor.distance <= neighborhood.radius {
+        around.nearest[..neighborhood.size].has(neighbor.place)
+      }
+    }
+  }
+
+  around
 }
 
 data Neighbor { place: Size, distance: F64 }
@@ -65,18 +131,53 @@ fn neighbors(
   max_radius: F64,
 ) -> List<Neighbor> {
   claim if succeeds {
-    every neighbor in result { neighbor.distance <= max_radius }
+    every neighbor in result {
+      neighbor.place < place_count
+        and neighbor.place != center
+        and neighbor.distance == measured(distance, center, neighbor.place)
+        and is_in_reach(neighbor.distance, max_radius)
+    }
   }
+
+  claim if succeeds {
+    every j in 0..result.size {
+      every i in 0..j {
+        result[i].place != result[j].place and result[i].distance <= result[j].distance
+      }
+    }
+  }
+
+  claim if succeeds {
+    every place in 0..place_count {
+      if place != center and is_in_reach(measured(distance, center, place), max_radius) {
+        any neighbor in result { neighbor.place == place }
+      }
+    }
+  }
+
+  claim succeeds
+    == every place in 0..place_count { place == center or measured(distance, center, place) >= 0.0 }
 
   var found = List<Neighbor>()
   for place in 0..place_count {
+    invariant every neighbor in found { neighbor.place < place }
+    invariant found.all_distinct(neighbor => neighbor.place)
+    invariant every other in 0..place {
+      if other != center and is_in_reach(measured(distance, center, other), max_radius) {
+        any neighbor in found { neighbor.place == other }
+      }
+    }
+
     if place == center { continue }
     away = distance(center, place)
+    prove identical(away, measured(distance, center, place))
     if away.is_nan() or away < 0.0 { fail Problem.bad_distance(center, place) }
     if away.is_finite() and away <= max_radius { found.push(Neighbor { place, distance: away }) }
   }
 
+  spec unsorted = found
   found.sort_by(neighbor => neighbor.distance)
+  proof permutation_distinct(found, unsorted, neighbor => neighbor.place)
   found
 }
 
@@ -86,6 +187,15 @@ fn grow(center: Size, others: [Neighbor], limits: Limits) -> Surroundings {
   proved require limits.max_radius >= 0.0
   proved require every neighbor in others { neighbor.distance <= limits.max_radius }
   claim result.is_within(limits)
+  claim 1 <= result.nearest.size <= others.size + 1 and result.nearest[0] == center
+  claim every i in 1..result.nearest.size { result.nearest[i] == others[i - 1].place }
+  claim every i in 1..result.neighborhoods.size {
+    result.neighborhoods[i - 1].size < result.neighborhoods[i].size
+  }
+
+  claim every neighborhood in result.neighborhoods {
+    neighborhood.size <= result.nearest.size and ends_a_tie(neighborhood, others)
+  }
 
   var nearest: List<Int> = [center]
   var neighborhoods: List<Neighborhood> = [Neighborhood { size: 1, radius: 0.0 }]
@@ -98,6 +208,16 @@ fn grow(center: Size, others: [Neighbor], limits: Limits) -> Surroundings {
   }
 
   Surroundings { nearest, neighborhoods }
+}
+
+// The radius is that of the neighborhood's last place, and the next place is at another distance.
+spec fn ends_a_tie(neighborhood: Neighborhood, others: [Neighbor]) -> Bool {
+  if neighborhood.size <= 1 { return neighborhood.radius == 0.0 }
+
+  last = neighborhood.size - 2
+  last < others.size
+    and neighborhood.radius == others[last].distance
+    and (last + 1 == others.size or others[last + 1].distance != neighborhood.radius)
 }
 
 // Every end from this one up to and including the number of periods is allowed.
