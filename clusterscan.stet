@@ -10,9 +10,11 @@
 
 pub module
 
+part proofs/clusterscan
+
 import random { Rng }
 import ./internal/discs { are_distinct_places, is_disc }
-import ./internal/grid { Grid }
+import ./internal/grid { Grid, events_in, rows_hold_the_tally }
 import ./internal/problem
 import ./internal/score { excess_events, expected_events }
 import ./internal/simulated { simulated_scores }
@@ -91,6 +93,13 @@ pub fn scan(
     }
   }
 
+  claim if succeeds {
+    every cluster in result.clusters {
+      cluster.observed
+        == events_in(counts, cluster.places, cluster.first_period, cluster.last_period + 1)
+    }
+  }
+
   claim if succeeds { result.simulated_scores.size == simulations }
   claim if succeeds {
     every cluster in result.clusters {
@@ -107,7 +116,9 @@ pub fn scan(
   map = Grid.new(counts, expected)
   allowed = Windows.new(map.place_count, map.period_count, distance, limits)
   scores = simulated_scores(map, allowed, simulations, rng.next())
-  clusters = strongest(map, allowed, max_clusters).map(found => judge(found, map, scores))
+  candidates = strongest(map, allowed, max_clusters)
+  proof candidates_match_the_input(candidates, counts, distance, map, allowed)
+  clusters = candidates.map(found => judge(found, map, scores))
   Report { clusters, simulated_scores: scores }
 }
 

@@ -22,14 +22,49 @@ pub type Grid {
   pub readonly weights: List<Int>,
   pub readonly total: Tally,
 }
+  claim @counts.size == @place_count * @period_count
   claim @weights.size == @counts.size and every weight in @weights { weight >= 0 }
   claim @total.events == @counts.sum() and @total.weight == @weights.sum()
   claim @total.events == 0 or (@total.events > 0 and @total.weight > 0)
+
+// What a place holds in the periods `start..end`, where the cells are the grid's counts or weights.
+pub spec fn Grid.span_sum(self, cells: [Int], place: Int, start: Int, end: Int) -> Int {
+  first = place * @period_count
+  if 0 <= first + start <= first + end <= cells.size {
+    cells[first + start..first + end].sum()
+  } else {
+    0
+  }
+}
+
+// Whether the tally is that of these places, over the periods `start..end`.
+pub spec fn Grid.has_tally(self, places: [Int], start: Int, end: Int, tally: Tally) -> Bool {
+  tally.events == places.sum(place => @span_sum(@counts, place, start, end))
+    and tally.weight == places.sum(place => @span_sum(@weights, place, start, end))
+}
+
+pub spec fn Grid.has_rows(self, counts: [List<Int>]) -> Bool {
+  counts.size == @place_count and every place, row in counts {
+    row == @counts[place * @period_count..(place + 1) * @period_count]
+  }
+}
+
+// The events at these places in the periods `start..end`, going by the caller's own table.
+pub spec fn events_in(counts: [List<Int>], places: [Int], start: Int, end: Int) -> Int {
+  places.sum(place => {
+    if counts.get(place) is some(row) and 0 <= start <= end <= row.size {
+      row[start..end].sum()
+    } else {
+      0
+    }
+  })
+}
 
 pub fn Grid.new(counts: [List<Int>], expected: [List<F64>]) -> Grid {
   claim if succeeds { result.total.events == counts.sum(row => row.sum()) }
   claim if succeeds { result.place_count == counts.size }
   claim if succeeds { counts.size > 0 and result.period_count == counts[0].size }
+  claim if succeeds { result.has_rows(counts) }
 
   period_count = counts.first()?.size else 0
   if expected.size != counts.size
@@ -44,8 +79,11 @@ pub fn Grid.new(counts: [List<Int>], expected: [List<F64>]) -> Grid {
   for place, row in counts {
     invariant events == flat_counts.sum() and events == counts[..place].sum(done => done.sum())
     invariant levels.size == flat_counts.size
+    invariant flat_counts.size == place * period_count
+    invariant flat_counts == counts[..place].flat_map(done => done)
 
     for period, count in row {
+      invariant flat_counts == counts[..place].flat_map(done => done) + row[..period]
       invariant events == flat_counts.sum()
       invariant events == counts[..place].sum(done => done.sum()) + row[..period].sum()
       invariant events == 0 or (events > 0 and levels.any(level => level > 0.0))
@@ -59,6 +97,7 @@ pub fn Grid.new(counts: [List<Int>], expected: [List<F64>]) -> Grid {
     }
   }
 
+  proof rows_lie_end_to_end(counts, period_count)
   weights = to_weights(levels)
   total = Tally { events, weight: weights.sum() }
   Grid { place_count: counts.size, period_count, counts: flat_counts, weights, total }
@@ -86,4 +125,34 @@ fn to_weights(levels: [F64]) -> List<Int> {
     weight = level.ldexp(shift).ceil().to_int(0) else panic("a checked level scales to an Int")
     if level > 0.0 { max(weight, 1) } else { 0 }
   })
+}
+
+proof fn rows_lie_end_to_end(rows: [List<Int>], size: Int) {
+  require every row in rows { row.size == size }
+  claim rows.flat_map(row => row).size == rows.size * size
+  claim every at, row in rows {
+    row == rows.flat_map(each => each)[at * size..(at + 1) * size]
+  }
+
+  if rows.size > 0 { rows_lie_end_to_end(rows[..rows.size - 1], size) }
+}
+
+pub proof fn rows_hold_the_tally(
+  counts: [List<Int>],
+  grid: Grid,
+  places: [Int],
+  start: Int,
+  end: Int,
+  tally: Tally,
+) {
+  require grid.has_rows(counts),
+    grid.has_tally(places, start, end, tally),
+    0 <= start <= end <= grid.period_count
+  require every place in places { 0 <= place < grid.place_count }
+  claim tally.events == events_in(counts, places, start, end)
+
+  prove every place in places {
+    counts[place].size == grid.period_count
+      and grid.span_sum(grid.counts, place, start, end) == counts[place][start..end].sum()
+  }
 }

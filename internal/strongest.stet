@@ -1,5 +1,7 @@
 // Finds the strongest windows on the observed map.
 
+part proofs/strongest
+
 import parallel
 import ./grid { Grid, Tally }
 import ./score { score }
@@ -34,11 +36,21 @@ pub spec fn Candidate.is_a_neighborhood(self, windows: Windows) -> Bool {
     }
 }
 
+// It's one of the allowed windows, and its numbers are those of its members.
+pub spec fn Candidate.is_valid(self, grid: Grid, windows: Windows) -> Bool {
+  opaque
+
+  @is_allowed(windows.spans)
+    and @is_a_neighborhood(windows)
+    and grid.has_tally(@places, @start, @end, @tally)
+    and identical(@score, score(@tally, grid.total))
+}
+
 // Returns the strongest window, then the strongest that doesn't overlap it, and so on.
 pub fn strongest(grid: Grid, windows: Windows, max_count: Size) -> List<Candidate> {
+  proved require windows.fit(grid)
   claim result.size <= max_count
-  claim every candidate in result { candidate.is_allowed(windows.spans) }
-  claim every candidate in result { candidate.is_a_neighborhood(windows) }
+  claim every candidate in result { candidate.is_valid(grid, windows) }
   claim every i, candidate in result {
     every earlier in result[..i] { not overlap(candidate, earlier) }
   }
@@ -50,6 +62,11 @@ pub fn strongest(grid: Grid, windows: Windows, max_count: Size) -> List<Candidat
   // A center's leader can only get weaker as windows are taken. So the centers don't need another
   // search until the strongest leader of all turns out to overlap one.
   while found.size < max_count {
+    invariant every candidate in found { candidate.is_valid(grid, windows) }
+    invariant every leader in leaders {
+      if leader is some(held) { held.is_valid(grid, windows) }
+    }
+
     next = best_of(leaders) else break
     if is_clear_of(next, found) {
       found.push(next)
@@ -80,6 +97,8 @@ fn Candidate.is_beaten_by(self, rival_score: F64, place_count: Int, period_count
 }
 
 fn best_of(leaders: [Candidate?]) -> Candidate? {
+  claim result is none or any leader in leaders { identical(leader, result) }
+
   var best: Candidate? = none
   for leader in leaders {
     rival = leader else continue
@@ -97,17 +116,29 @@ fn best_of(leaders: [Candidate?]) -> Candidate? {
 // What a neighborhood holds in all the periods before some period.
 data Running { events: Int = 0, weight: Int = 0, taken_cells: Int = 0 }
 
+spec fn are_running_totals(before: [Running], places: [Int], grid: Grid) -> Bool {
+  before.size == grid.period_count + 1 and every end, running in before {
+    running.events == places.sum(place => grid.span_sum(grid.counts, place, 0, end))
+      and running.weight == places.sum(place => grid.span_sum(grid.weights, place, 0, end))
+  }
+}
+
 // The strongest window around one center that overlaps none of those taken.
 fn best_around(center: Size, grid: Grid, windows: Windows, taken: [Candidate]) -> Candidate? {
-  claim if result is some(found) { found.is_allowed(windows.spans) }
-  claim if result is some(found) { found.center == center and found.is_a_neighborhood(windows) }
+  proved require windows.fit(grid)
+  claim if result is some(found) { found.center == center and found.is_valid(grid, windows) }
 
   around = windows.around[center]
   spans = windows.spans
   var before = List.filled(grid.period_count + 1, Running {})
   var best: Candidate? = none, added = 0
   for neighborhood in around.neighborhoods {
-    for place in around.nearest[added..neighborhood.size] {
+    invariant added <= around.nearest.size
+      and are_running_totals(before, around.nearest[..added], grid)
+
+    for at, place in around.nearest[added..neighborhood.size] {
+      invariant are_running_totals(before, around.nearest[..added + at], grid)
+
       add_place(edit before, place, grid, taken)
     }
 
@@ -122,13 +153,16 @@ fn best_around(center: Size, grid: Grid, windows: Windows, taken: [Candidate]) -
           weight: before[end].weight - before[start].weight,
         }
 
+        proof span_sums_subtract(grid, grid.counts, around.nearest[..added], start, end)
+        proof span_sums_subtract(grid, grid.weights, around.nearest[..added], start, end)
+        prove grid.has_tally(around.nearest[..added], start, end, tally)
         strength = score(tally, grid.total)
         if strength <= 0.0 { continue }
         if best is some(held) and not held.is_beaten_by(strength, neighborhood.size, end - start) {
           continue
         }
 
-        best = Candidate {
+        rival = Candidate {
           center,
           places: copy around.nearest[..neighborhood.size],
           radius: neighborhood.radius,
@@ -137,6 +171,9 @@ fn best_around(center: Size, grid: Grid, windows: Windows, taken: [Candidate]) -
           tally,
           score: strength,
         }
+
+        prove rival.is_valid(grid, windows)
+        best = rival
       }
     }
   }
@@ -145,9 +182,24 @@ fn best_around(center: Size, grid: Grid, windows: Windows, taken: [Candidate]) -
 }
 
 fn add_place(edit before: [Running], place: Size, grid: Grid, taken: [Candidate]) {
+  proved require place < grid.place_count and before.size == grid.period_count + 1
+  claim every end, running in before {
+    running.events == (old before)[end].events + grid.span_sum(grid.counts, place, 0, end)
+      and running.weight == (old before)[end].weight + grid.span_sum(grid.weights, place, 0, end)
+  }
+
   taken_here = taken.filter(other => other.places.has(place))
   var so_far = Running {}
   for period in 0..grid.period_count {
+    invariant so_far.events == grid.span_sum(grid.counts, place, 0, period)
+    invariant so_far.weight == grid.span_sum(grid.weights, place, 0, period)
+    invariant every end in period + 1..before.size { before[end] == (old before)[end] }
+    invariant every end in 0..=period {
+      before[end].events == (old before)[end].events + grid.span_sum(grid.counts, place, 0, end)
+        and before[end].weight
+          == (old before)[end].weight + grid.span_sum(grid.weights, place, 0, end)
+    }
+
     cell = place * grid.period_count + period
     so_far.events += grid.counts[cell]
     so_far.weight += grid.weights[cell]

@@ -2,6 +2,7 @@
 
 import parallel
 import ./discs { are_distinct_places, is_disc, is_in_reach, measured }
+import ./grid { Grid }
 import ./problem { Problem }
 
 pub type Positive = Int where it >= 1
@@ -30,6 +31,10 @@ pub type Spans { pub readonly period_count: Size, pub readonly limits: Limits }
 pub type Windows { pub readonly around: List<Surroundings>, pub readonly spans: Spans }
   claim every each in @around { each.is_within(@spans.limits) }
   claim every center, each in @around { each.is_nested_around(center, @around.size) }
+
+pub spec fn Windows.fit(self, grid: Grid) -> Bool {
+  @around.size == grid.place_count and @spans.period_count == grid.period_count
+}
 
 pub spec fn Surroundings.is_within(self, limits: Limits) -> Bool {
   every neighborhood in @neighborhoods {
