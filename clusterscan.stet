@@ -100,6 +100,21 @@ pub fn scan(
     }
   }
 
+  // The simulated maps have the caller's number of events, and get the observed map's windows.
+  claim if succeeds {
+    any simulated_scores(grid, searched, _, _) returned best {
+      identical(best, result.simulated_scores)
+        and grid.counts.sum() == counts.sum(row => row.sum())
+        and identical(searched.spans.limits, limits)
+        and any strongest(observed_grid, observed_windows, _) returned _ {
+          identical(observed_grid, grid) and identical(observed_windows, searched)
+        }
+    }
+  }
+
+  // Nor can either search make a grid or windows of its own.
+  claim Grid.new.calls.size <= 1 and Windows.new.calls.size <= 1
+
   claim if succeeds { result.simulated_scores.size == simulations }
   claim if succeeds {
     every cluster in result.clusters {

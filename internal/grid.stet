@@ -25,6 +25,7 @@ pub type Grid {
   claim @counts.size == @place_count * @period_count
   claim @weights.size == @counts.size and every weight in @weights { weight >= 0 }
   claim @total.events == @counts.sum() and @total.weight == @weights.sum()
+  claim @total.events <= max_events
   claim @total.events == 0 or (@total.events > 0 and @total.weight > 0)
 
 // What a place holds in the periods `start..end`, where the cells are the grid's counts or weights.

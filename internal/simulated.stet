@@ -24,6 +24,7 @@ type Lanes = [F64; lane_count]
 // The best score of each simulated map. Each map has its own stream of random numbers, so the
 // scores don't depend on how the work is shared among lanes and cores.
 pub fn simulated_scores(grid: Grid, windows: Windows, map_count: Size, seed: u64) -> List<F64> {
+  proved require windows.fit(grid)
   claim result.size == map_count
 
   batches = parallel.filled_by(map_count.ceil_div(lane_count), batch => {
@@ -35,21 +36,63 @@ pub fn simulated_scores(grid: Grid, windows: Windows, map_count: Size, seed: u64
   List.filled_by(map_count, index => batches[index / lane_count][index % lane_count])
 }
 
+// Whether a lane holds a whole map, which has exactly the observed number of events.
+spec fn holds_a_map(cells: [Lanes], lane: Int, grid: Grid) -> Bool {
+  any counts: List<Int> {
+    is_redistribution(counts, grid) and lane_is(cells, lane, counts)
+  }
+}
+
+spec fn is_redistribution(counts: [Int], grid: Grid) -> Bool {
+  counts.sum() == grid.counts.sum()
+    and counts.size == grid.counts.size
+    and every cell, count in counts { count >= 0 and (count == 0 or grid.weights[cell] > 0) }
+}
+
+spec fn lane_is(cells: [Lanes], lane: Int, counts: [Int]) -> Bool {
+  0 <= lane < lane_count
+    and cells.size == counts.size
+    and every cell, count in counts { identical(cells[cell][lane], F64(count)) }
+}
+
 // Returns each cell's events in the maps from `first` on. Lanes beyond `size` are left empty.
 fn simulate_batch(grid: Grid, seed: u64, first: Int, size: Int) -> List<Lanes> {
+  proved require size <= lane_count
+  claim every lane in 0..size { holds_a_map(result, lane, grid) }
+
   var cells = List.filled(grid.counts.size, [0.0; lane_count])
   for lane in 0..size {
+    invariant cells.size == grid.counts.size
+    invariant every done in 0..lane { holds_a_map(cells, done, grid) }
+
     var rng = random.stream(seed, first + lane)
-    for cell, count in redistribute(grid, edit rng) { cells[cell][lane] = F64(count) }
+    fill_lane(edit cells, lane, redistribute(grid, edit rng))
   }
 
   cells
+}
+
+fn fill_lane(edit cells: [Lanes], lane: Int, counts: [Int]) {
+  proved require 0 <= lane < lane_count and cells.size == counts.size
+  claim lane_is(cells, lane, counts)
+  claim every cell in 0..cells.size {
+    every other in 0..lane_count {
+      other == lane or identical(cells[cell][other], (old cells)[cell][other])
+    }
+  }
+
+  for cell, count in counts { cells[cell][lane] = F64(count) }
 }
 
 // The best score so far in each of a batch's maps, and a sieve whose floor is above none of them.
 type Leaderboard { total: Tally, scores: List<F64>, sieve: Sieve }
 
 fn best_scores(cells: [Lanes], size: Size, grid: Grid, windows: Windows) -> List<F64> {
+  // Every map that's searched has exactly the observed number of events.
+  proved require every lane in 0..size { holds_a_map(cells, lane, grid) }
+  proved require windows.fit(grid)
+  claim result.size == size
+
   var board = Leaderboard {
     total: grid.total,
     scores: List.filled(size, 0.0),
