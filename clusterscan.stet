@@ -13,13 +13,13 @@ pub module
 part proofs/clusterscan
 
 import random { Rng }
-import ./internal/discs { are_distinct_places, is_disc }
-import ./internal/grid { Grid, events_in, rows_hold_the_tally }
+import ./internal/discs { are_distinct_places, are_valid_distances, is_disc }
+import ./internal/grid { Grid, are_valid_tables, events_in, rows_hold_the_tally }
 import ./internal/problem
 import ./internal/score { excess_events, expected_events }
 import ./internal/simulated { simulated_scores }
 import ./internal/strongest { Candidate, strongest }
-import ./internal/windows { Windows }
+import ./internal/windows { Windows, are_valid_limits }
 
 // Which neighborhoods and time spans may be clusters. Only `max_places` has no default.
 pub type Limits = windows.Limits
@@ -75,6 +75,15 @@ pub fn scan(
   simulations: Size = 999,
   max_clusters: Size = 10,
 ) -> Report fails Problem {
+  // Only bad input is refused.
+  claim succeeds
+    == (are_valid_tables(counts, expected)
+      and are_valid_limits(limits, counts[0].size)
+      and are_valid_distances(distance, counts.size))
+
+  // A scan takes one number from the generator, and a refused scan takes none.
+  claim identical(rng, if succeeds { after_one_number(old rng) } else { old rng })
+
   claim if succeeds {
     every i, cluster in result.clusters {
       every earlier in result.clusters[..i] { not share_a_cell(cluster, earlier) }
@@ -149,6 +158,12 @@ pub spec fn is_within(cluster: Cluster, limits: Limits, period_count: Int) -> Bo
     and 0 <= cluster.first_period
     and cluster.last_period < period_count
     and (not limits.ongoing_only or cluster.last_period == period_count - 1)
+}
+
+// Only `scan`'s claims use this.
+fn after_one_number(take rng: Rng) -> Rng {
+  _ = rng.next()
+  rng
 }
 
 fn judge(found: Candidate, map: Grid, scores: [F64]) -> Cluster {

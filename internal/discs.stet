@@ -17,6 +17,19 @@ pub spec fn measured(distance: pure fn(Int, Int) -> F64, from: Int, to: Int) -> 
 // To a proof, this is none if the call doesn't return.
 fn ask(distance: pure fn(Int, Int) -> F64, from: Int, to: Int) -> F64? { distance(from, to) }
 
+// No distance between two different places is negative or NaN.
+pub spec fn are_valid_distances(distance: pure fn(Int, Int) -> F64, place_count: Int) -> Bool {
+  every center in 0..place_count { can_measure_from(center, distance, place_count) }
+}
+
+pub spec fn can_measure_from(
+  center: Int,
+  distance: pure fn(Int, Int) -> F64,
+  place_count: Int,
+) -> Bool {
+  every place in 0..place_count { place == center or measured(distance, center, place) >= 0.0 }
+}
+
 // The places are the first one alone, or it and all those within the radius of it. They're in order
 // of distance, and the last is exactly at the radius.
 pub spec fn is_disc(

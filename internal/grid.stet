@@ -3,6 +3,8 @@
 // Expected levels become whole-number weights. Sums of those are exact in any order, so two windows
 // that should tie do tie, whether they're on the observed map or on a simulated one.
 
+part proofs/grid
+
 import ./problem { Cell, Problem }
 
 // Floats hold every whole number up to here.
@@ -61,7 +63,24 @@ pub spec fn events_in(counts: [List<Int>], places: [Int], start: Int, end: Int) 
   })
 }
 
+pub spec fn are_valid_tables(counts: [List<Int>], expected: [List<F64>]) -> Bool {
+  counts.size > 0
+    and counts[0].size > 0
+    and expected.size == counts.size
+    and (every place, row in counts {
+      row.size == counts[0].size and is_valid_row(row, expected[place])
+    })
+    and counts.sum(row => row.sum()) <= 1 << 53
+}
+
+spec fn is_valid_row(counts: [Int], levels: [F64]) -> Bool {
+  levels.size == counts.size and every period, count in counts {
+    count >= 0 and 0.0 <= levels[period] < F64.infinity() and (count == 0 or levels[period] > 0.0)
+  }
+}
+
 pub fn Grid.new(counts: [List<Int>], expected: [List<F64>]) -> Grid {
+  claim succeeds == are_valid_tables(counts, expected)
   claim if succeeds { result.total.events == counts.sum(row => row.sum()) }
   claim if succeeds { result.place_count == counts.size }
   claim if succeeds { counts.size > 0 and result.period_count == counts[0].size }
@@ -79,19 +98,25 @@ pub fn Grid.new(counts: [List<Int>], expected: [List<F64>]) -> Grid {
   var flat_counts = List<Int>(), levels = List<F64>(), events = 0
   for place, row in counts {
     invariant events == flat_counts.sum() and events == counts[..place].sum(done => done.sum())
-    invariant levels.size == flat_counts.size
+    invariant levels.size == flat_counts.size and events <= max_events
+    invariant every done in 0..place { is_valid_row(counts[done], expected[done]) }
     invariant flat_counts.size == place * period_count
     invariant flat_counts == counts[..place].flat_map(done => done)
 
     for period, count in row {
       invariant flat_counts == counts[..place].flat_map(done => done) + row[..period]
+      invariant is_valid_row(row[..period], expected[place][..period])
       invariant events == flat_counts.sum()
       invariant events == counts[..place].sum(done => done.sum()) + row[..period].sum()
       invariant events == 0 or (events > 0 and levels.any(level => level > 0.0))
 
       level = expected[place][period]
       check_cell(Cell { place, period }, count, level)
-      if count > max_events - events { fail Problem.too_many_events }
+      if count > max_events - events {
+        proof a_part_is_at_most_the_whole(counts, expected, place, period)
+        fail Problem.too_many_events
+      }
+
       events += count
       flat_counts.push(count)
       levels.push(level)
@@ -126,34 +151,4 @@ fn to_weights(levels: [F64]) -> List<Int> {
     weight = level.ldexp(shift).ceil().to_int(0) else panic("a checked level scales to an Int")
     if level > 0.0 { max(weight, 1) } else { 0 }
   })
-}
-
-proof fn rows_lie_end_to_end(rows: [List<Int>], size: Int) {
-  require every row in rows { row.size == size }
-  claim rows.flat_map(row => row).size == rows.size * size
-  claim every at, row in rows {
-    row == rows.flat_map(each => each)[at * size..(at + 1) * size]
-  }
-
-  if rows.size > 0 { rows_lie_end_to_end(rows[..rows.size - 1], size) }
-}
-
-pub proof fn rows_hold_the_tally(
-  counts: [List<Int>],
-  grid: Grid,
-  places: [Int],
-  start: Int,
-  end: Int,
-  tally: Tally,
-) {
-  require grid.has_rows(counts),
-    grid.has_tally(places, start, end, tally),
-    0 <= start <= end <= grid.period_count
-  require every place in places { 0 <= place < grid.place_count }
-  claim tally.events == events_in(counts, places, start, end)
-
-  prove every place in places {
-    counts[place].size == grid.period_count
-      and grid.span_sum(grid.counts, place, start, end) == counts[place][start..end].sum()
-  }
 }

@@ -1,7 +1,9 @@
 // The windows that a search looks through. A window is a neighborhood over a span of periods.
 
 import parallel
-import ./discs { are_distinct_places, is_disc, is_in_reach, measured }
+import ./discs {
+  are_distinct_places, are_valid_distances, can_measure_from, is_disc, is_in_reach, measured,
+}
 import ./grid { Grid }
 import ./problem { Problem }
 
@@ -62,12 +64,21 @@ pub spec fn Surroundings.has_only_discs(
   }
 }
 
+pub spec fn are_valid_limits(limits: Limits, period_count: Int) -> Bool {
+  limits.max_radius >= 0.0
+    and limits.min_periods <= limits.max_periods
+    and limits.min_periods <= period_count
+}
+
 pub fn Windows.new(
   place_count: Size,
   period_count: Size,
   distance: pure fn(Int, Int) -> F64,
   limits: Limits,
 ) -> Windows {
+  claim succeeds
+    == (are_valid_limits(limits, period_count) and are_valid_distances(distance, place_count))
+
   claim if succeeds {
     identical(result.spans.limits, limits) and result.spans.period_count == period_count
   }
@@ -99,6 +110,7 @@ fn surroundings(
   limits: Limits,
 ) -> Surroundings {
   proved require center < place_count and limits.max_radius >= 0.0
+  claim succeeds == can_measure_from(center, distance, place_count)
   claim if succeeds { result.is_within(limits) }
   claim if succeeds { result.is_nested_around(center, place_count) }
   claim if succeeds { result.has_only_discs(place_count, distance) }
@@ -160,8 +172,7 @@ fn neighbors(
     }
   }
 
-  claim succeeds
-    == every place in 0..place_count { place == center or measured(distance, center, place) >= 0.0 }
+  claim succeeds == can_measure_from(center, distance, place_count)
 
   var found = List<Neighbor>()
   for place in 0..place_count {
