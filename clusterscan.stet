@@ -18,7 +18,7 @@ import ./internal/grid { Grid, are_valid_tables, events_in, rows_hold_the_tally 
 import ./internal/problem
 import ./internal/score { excess_events, expected_events }
 import ./internal/simulated { simulated_scores }
-import ./internal/strongest { Candidate, strongest }
+import ./internal/strongest { Candidate, is_unbeaten, strongest }
 import ./internal/windows { Windows, are_valid_limits }
 
 // Which neighborhoods and time spans may be clusters. Only `max_places` has no default.
@@ -109,6 +109,22 @@ pub fn scan(
     }
   }
 
+  // Each cluster is the strongest window that's clear of those before it, and none is left out.
+  claim if succeeds {
+    any strongest(grid, searched, _) returned found {
+      grid.has_rows(counts)
+        and found.size == result.clusters.size
+        and (every i, cluster in result.clusters {
+          is_report_of(cluster, found[i]) and is_unbeaten(cluster.score, grid, searched, found[..i])
+        })
+        and (found.size == max_clusters or is_unbeaten(0.0, grid, searched, found))
+    }
+  }
+
+  claim if succeeds {
+    every i in 1..result.clusters.size { result.clusters[i - 1].score >= result.clusters[i].score }
+  }
+
   // The simulated maps have the caller's number of events, and get the observed map's windows.
   claim if succeeds {
     any simulated_scores(grid, searched, _, _) returned best {
@@ -158,6 +174,13 @@ pub spec fn is_within(cluster: Cluster, limits: Limits, period_count: Int) -> Bo
     and 0 <= cluster.first_period
     and cluster.last_period < period_count
     and (not limits.ongoing_only or cluster.last_period == period_count - 1)
+}
+
+spec fn is_report_of(cluster: Cluster, found: Candidate) -> Bool {
+  cluster.places == found.places
+    and cluster.first_period == found.start
+    and cluster.last_period + 1 == found.end
+    and cluster.score == found.score
 }
 
 // Only `scan`'s claims use this.

@@ -5,7 +5,7 @@ part proofs/strongest
 import parallel
 import ./grid { Grid, Tally }
 import ./score { score }
-import ./windows { Spans, Windows }
+import ./windows { Neighborhood, Spans, Windows }
 
 // A window that has more events than expected. It covers the periods `start..end`.
 pub data Candidate {
@@ -46,6 +46,28 @@ pub spec fn Candidate.is_valid(self, grid: Grid, windows: Windows) -> Bool {
     and identical(@score, score(@tally, grid.total))
 }
 
+// It's an allowed window that could still be reported after those that are taken.
+spec fn Candidate.is_open(self, grid: Grid, windows: Windows, taken: [Candidate]) -> Bool {
+  @is_valid(grid, windows) and every other in taken { not share_a_cell(self, other) }
+}
+
+spec fn share_a_cell(a: Candidate, b: Candidate) -> Bool {
+  a.start < b.end and b.start < a.end and any place in a.places { b.places.has(place) }
+}
+
+// No open window scores more than this.
+pub spec fn is_unbeaten(top: F64, grid: Grid, windows: Windows, taken: [Candidate]) -> Bool {
+  every rival: Candidate {
+    not (rival.is_open(grid, windows, taken) and rival.score > top)
+  }
+}
+
+spec fn are_strongest(found: [Candidate], grid: Grid, windows: Windows) -> Bool {
+  every i, candidate in found {
+    candidate.score > 0.0 and is_unbeaten(candidate.score, grid, windows, found[..i])
+  }
+}
+
 // Returns the strongest window, then the strongest that doesn't overlap it, and so on.
 pub fn strongest(grid: Grid, windows: Windows, max_count: Size) -> List<Candidate> {
   proved require windows.fit(grid)
@@ -55,6 +77,11 @@ pub fn strongest(grid: Grid, windows: Windows, max_count: Size) -> List<Candidat
     every earlier in result[..i] { not overlap(candidate, earlier) }
   }
 
+  // Nothing stronger is missed, and the list is only short if no window with a score is left.
+  claim are_strongest(result, grid, windows)
+  claim every i in 1..result.size { result[i - 1].score >= result[i].score }
+  claim result.size == max_count or is_unbeaten(0.0, grid, windows, result)
+
   var found = List<Candidate>()
   var leaders =
     parallel.filled_by(grid.place_count, center => { best_around(center, grid, windows, found) })
@@ -63,12 +90,15 @@ pub fn strongest(grid: Grid, windows: Windows, max_count: Size) -> List<Candidat
   // search until the strongest leader of all turns out to overlap one.
   while found.size < max_count {
     invariant every candidate in found { candidate.is_valid(grid, windows) }
-    invariant every leader in leaders {
-      if leader is some(held) { held.is_valid(grid, windows) }
-    }
+    invariant are_strongest(found, grid, windows)
+    invariant leaders.size == grid.place_count
+    invariant every center, leader in leaders { leads(leader, center, grid, windows, found) }
 
-    next = best_of(leaders) else break
+    best = best_of(leaders)
+    proof the_best_leader_is_unbeaten(best, leaders, grid, windows, found)
+    next = best else break
     if is_clear_of(next, found) {
+      proof leaders_still_lead(leaders, grid, windows, found, next)
       found.push(next)
     } else {
       leaders = parallel.map(leaders, leader => {
@@ -78,6 +108,7 @@ pub fn strongest(grid: Grid, windows: Windows, max_count: Size) -> List<Candidat
     }
   }
 
+  prove every i in 1..found.size { found[i].is_open(grid, windows, found[..i - 1]) }
   found
 }
 
@@ -97,6 +128,8 @@ fn Candidate.is_beaten_by(self, rival_score: F64, place_count: Int, period_count
 }
 
 fn best_of(leaders: [Candidate?]) -> Candidate? {
+  proved require every leader in leaders { leader is none or score_of(leader) > 0.0 }
+  claim every leader in leaders { score_of(leader) <= score_of(result) }
   claim result is none or any leader in leaders { identical(leader, result) }
 
   var best: Candidate? = none
@@ -116,69 +149,113 @@ fn best_of(leaders: [Candidate?]) -> Candidate? {
 // What a neighborhood holds in all the periods before some period.
 data Running { events: Int = 0, weight: Int = 0, taken_cells: Int = 0 }
 
-spec fn are_running_totals(before: [Running], places: [Int], grid: Grid) -> Bool {
-  before.size == grid.period_count + 1 and every end, running in before {
-    running.events == places.sum(place => grid.span_sum(grid.counts, place, 0, end))
-      and running.weight == places.sum(place => grid.span_sum(grid.weights, place, 0, end))
-  }
-}
-
 // The strongest window around one center that overlaps none of those taken.
 fn best_around(center: Size, grid: Grid, windows: Windows, taken: [Candidate]) -> Candidate? {
   proved require windows.fit(grid)
-  claim if result is some(found) { found.center == center and found.is_valid(grid, windows) }
+  claim leads(result, center, grid, windows, taken)
 
   around = windows.around[center]
-  spans = windows.spans
   var before = List.filled(grid.period_count + 1, Running {})
   var best: Candidate? = none, added = 0
-  for neighborhood in around.neighborhoods {
+  for done, neighborhood in around.neighborhoods {
+    invariant added == if done == 0 { 0 } else { around.neighborhoods[done - 1].size }
     invariant added <= around.nearest.size
       and are_running_totals(before, around.nearest[..added], grid)
+    invariant counts_taken_cells(before, around.nearest[..added], taken)
+    invariant is_around(best, center, grid, windows)
+
+    invariant every rival: Candidate {
+      if rival.center == center
+          and rival.places.size <= added
+          and rival.is_open(grid, windows, taken) {
+        not (rival.score > score_of(best))
+      }
+    }
 
     for at, place in around.nearest[added..neighborhood.size] {
       invariant are_running_totals(before, around.nearest[..added + at], grid)
+      invariant counts_taken_cells(before, around.nearest[..added + at], taken)
 
       add_place(edit before, place, grid, taken)
     }
 
+    proof no_size_is_skipped(center, done, grid, windows)
     added = neighborhood.size
-
-    for end in spans.first_end()..=spans.period_count {
-      for start in spans.first_start(end)..=spans.last_start(end) {
-        if before[end].taken_cells > before[start].taken_cells { continue }
-
-        tally = Tally {
-          events: before[end].events - before[start].events,
-          weight: before[end].weight - before[start].weight,
-        }
-
-        proof span_sums_subtract(grid, grid.counts, around.nearest[..added], start, end)
-        proof span_sums_subtract(grid, grid.weights, around.nearest[..added], start, end)
-        prove grid.has_tally(around.nearest[..added], start, end, tally)
-        strength = score(tally, grid.total)
-        if strength <= 0.0 { continue }
-        if best is some(held) and not held.is_beaten_by(strength, neighborhood.size, end - start) {
-          continue
-        }
-
-        rival = Candidate {
-          center,
-          places: copy around.nearest[..neighborhood.size],
-          radius: neighborhood.radius,
-          start,
-          end,
-          tally,
-          score: strength,
-        }
-
-        prove rival.is_valid(grid, windows)
-        best = rival
-      }
-    }
+    try_spans(edit best, center, neighborhood, before, grid, windows)
+    proof open_rivals_were_tried(score_of(best), center, added, before, grid, windows, taken)
   }
 
+  proof no_size_is_skipped(center, around.neighborhoods.size, grid, windows)
   best
+}
+
+// Tries one neighborhood over every allowed span, and keeps any window that beats the best so far.
+fn try_spans(
+  edit best: Candidate?,
+  center: Size,
+  neighborhood: Neighborhood,
+  before: [Running],
+  grid: Grid,
+  windows: Windows,
+) {
+  proved require windows.fit(grid) and center < grid.place_count
+  proved require any each in windows.around[center].neighborhoods { identical(each, neighborhood) }
+  proved require are_running_totals(
+    before,
+    windows.around[center].nearest[..neighborhood.size],
+    grid,
+  )
+  proved require is_around(best, center, grid, windows)
+  claim is_around(best, center, grid, windows) and score_of(best) >= score_of(old best)
+  claim are_settled(score_of(best), before, before.size, windows.spans, grid.total)
+
+  places = windows.around[center].nearest[..neighborhood.size]
+  spans = windows.spans
+  for end in spans.first_end()..spans.period_count + 1 {
+    invariant is_around(best, center, grid, windows) and score_of(best) >= score_of(old best)
+    invariant are_settled(score_of(best), before, end, spans, grid.total)
+
+    spec top = score_of(best)
+    for start in spans.first_start(end)..spans.last_start(end) + 1 {
+      invariant is_around(best, center, grid, windows) and score_of(best) >= top
+      invariant every earlier in 0..start {
+        if allows(spans, earlier, end) {
+          is_settled(score_of(best), before, earlier, end, grid.total)
+        }
+      }
+
+      if before[end].taken_cells > before[start].taken_cells { continue }
+
+      tally = Tally {
+        events: before[end].events - before[start].events,
+        weight: before[end].weight - before[start].weight,
+      }
+
+      proof span_sums_subtract(grid, grid.counts, places, start, end)
+      proof span_sums_subtract(grid, grid.weights, places, start, end)
+      prove grid.has_tally(places, start, end, tally)
+      strength = score(tally, grid.total)
+
+      // Put this way, not even a NaN could become the best, which nothing would then beat.
+      if not (strength > 0.0) { continue }
+      if best is some(held) and not held.is_beaten_by(strength, neighborhood.size, end - start) {
+        continue
+      }
+
+      rival = Candidate {
+        center,
+        places,
+        radius: neighborhood.radius,
+        start,
+        end,
+        tally,
+        score: strength,
+      }
+
+      prove rival.is_valid(grid, windows)
+      best = rival
+    }
+  }
 }
 
 fn add_place(edit before: [Running], place: Size, grid: Grid, taken: [Candidate]) {
@@ -186,6 +263,12 @@ fn add_place(edit before: [Running], place: Size, grid: Grid, taken: [Candidate]
   claim every end, running in before {
     running.events == (old before)[end].events + grid.span_sum(grid.counts, place, 0, end)
       and running.weight == (old before)[end].weight + grid.span_sum(grid.weights, place, 0, end)
+  }
+
+  claim every period in 0..grid.period_count {
+    taken_in(before, period) >= taken_in(old before, period)
+      and (taken_in(before, period) > taken_in(old before, period))
+        == is_taken(place, period, taken)
   }
 
   taken_here = taken.filter(other => other.places.has(place))
@@ -200,6 +283,14 @@ fn add_place(edit before: [Running], place: Size, grid: Grid, taken: [Candidate]
           == (old before)[end].weight + grid.span_sum(grid.weights, place, 0, end)
     }
 
+    invariant so_far.taken_cells == before[period].taken_cells - (old before)[period].taken_cells
+    invariant every done in 0..period {
+      taken_in(before, done) >= taken_in(old before, done)
+        and (taken_in(before, done) > taken_in(old before, done)) == is_taken(place, done, taken)
+    }
+
+    prove (taken_here.count(other => other.start <= period < other.end) > 0)
+      == is_taken(place, period, taken)
     cell = place * grid.period_count + period
     so_far.events += grid.counts[cell]
     so_far.weight += grid.weights[cell]

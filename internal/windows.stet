@@ -50,7 +50,13 @@ pub spec fn Surroundings.is_nested_around(self, center: Int, place_count: Int) -
     and @nearest[0] == center
     and are_distinct_places(@nearest, place_count)
     and (every neighborhood in @neighborhoods { 1 <= neighborhood.size <= @nearest.size })
-    and every i in 1..@neighborhoods.size { @neighborhoods[i - 1].size < @neighborhoods[i].size }
+    and are_growing(@neighborhoods)
+}
+
+spec fn are_growing(neighborhoods: [Neighborhood]) -> Bool {
+  every j in 0..neighborhoods.size {
+    every i in 0..j { neighborhoods[i].size < neighborhoods[j].size }
+  }
 }
 
 pub spec fn Surroundings.has_only_discs(
@@ -205,9 +211,7 @@ fn grow(center: Size, others: [Neighbor], limits: Limits) -> Surroundings {
   claim result.is_within(limits)
   claim 1 <= result.nearest.size <= others.size + 1 and result.nearest[0] == center
   claim every i in 1..result.nearest.size { result.nearest[i] == others[i - 1].place }
-  claim every i in 1..result.neighborhoods.size {
-    result.neighborhoods[i - 1].size < result.neighborhoods[i].size
-  }
+  claim are_growing(result.neighborhoods)
 
   claim every neighborhood in result.neighborhoods {
     neighborhood.size <= result.nearest.size and ends_a_tie(neighborhood, others)

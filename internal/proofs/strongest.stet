@@ -1,6 +1,95 @@
-// Lemmas about the running totals that the search keeps.
+// What the search's leaders and running totals mean, and the lemmas that its proofs use.
 
 part of strongest
+
+spec fn score_of(leader: Candidate?) -> F64 {
+  if leader is some(held) { held.score } else { 0.0 }
+}
+
+// If there's a leader, it's a window around this center that has a score.
+spec fn is_around(leader: Candidate?, center: Int, grid: Grid, windows: Windows) -> Bool {
+  if leader is some(held) {
+    held.center == center and held.score > 0.0 and held.is_valid(grid, windows)
+  }
+}
+
+// No open window around the center scores more than its leader.
+spec fn leads(
+  leader: Candidate?,
+  center: Int,
+  grid: Grid,
+  windows: Windows,
+  taken: [Candidate],
+) -> Bool {
+  is_around(leader, center, grid, windows) and every rival: Candidate {
+    not (rival.center == center
+      and rival.is_open(grid, windows, taken)
+      and rival.score > score_of(leader))
+  }
+}
+
+spec fn are_running_totals(before: [Running], places: [Int], grid: Grid) -> Bool {
+  before.size == grid.period_count + 1 and every end, running in before {
+    running.events == places.sum(place => grid.span_sum(grid.counts, place, 0, end))
+      and running.weight == places.sum(place => grid.span_sum(grid.weights, place, 0, end))
+  }
+}
+
+spec fn is_taken(place: Int, period: Int, taken: [Candidate]) -> Bool {
+  any other in taken {
+    other.places.has(place) and other.start <= period < other.end
+  }
+}
+
+spec fn taken_in(before: [Running], period: Int) -> Int {
+  if 0 <= period < before.size - 1 {
+    before[period + 1].taken_cells - before[period].taken_cells
+  } else {
+    0
+  }
+}
+
+// The count of taken cells never falls, and it only rises in a period where one of the places is
+// taken.
+spec fn counts_taken_cells(before: [Running], places: [Int], taken: [Candidate]) -> Bool {
+  every period in 0..before.size - 1 {
+    taken_in(before, period) >= 0
+      and (taken_in(before, period) > 0) == any place in places { is_taken(place, period, taken) }
+  }
+}
+
+spec fn allows(spans: Spans, start: Int, end: Int) -> Bool {
+  0 <= start
+    and end <= spans.period_count
+    and spans.limits.min_periods <= end - start <= spans.limits.max_periods
+    and (not spans.limits.ongoing_only or end == spans.period_count)
+}
+
+// The span has a taken cell, or it scores no more than `top`.
+spec fn is_settled(top: F64, before: [Running], start: Int, end: Int, total: Tally) -> Bool {
+  0 <= start <= end < before.size
+    and (before[end].taken_cells > before[start].taken_cells or every tally: Tally {
+      if tally.events == before[end].events - before[start].events
+          and tally.weight == before[end].weight - before[start].weight {
+        not (score(tally, total) > top)
+      }
+    })
+}
+
+// Every allowed span whose end is below `next_end` is settled.
+spec fn are_settled(
+  top: F64,
+  before: [Running],
+  next_end: Int,
+  spans: Spans,
+  total: Tally,
+) -> Bool {
+  every end in 0..next_end {
+    every start in 0..end {
+      if allows(spans, start, end) { is_settled(top, before, start, end, total) }
+    }
+  }
+}
 
 proof fn span_sums_subtract(grid: Grid, cells: [Int], places: [Int], start: Int, end: Int) {
   require cells.size == grid.place_count * grid.period_count, 0 <= start <= end <= grid.period_count
@@ -12,5 +101,101 @@ proof fn span_sums_subtract(grid: Grid, cells: [Int], places: [Int], start: Int,
   prove every place in places {
     grid.span_sum(cells, place, start, end)
       == grid.span_sum(cells, place, 0, end) - grid.span_sum(cells, place, 0, start)
+  }
+}
+
+proof fn the_best_leader_is_unbeaten(
+  best: Candidate?,
+  leaders: [Candidate?],
+  grid: Grid,
+  windows: Windows,
+  taken: [Candidate],
+) {
+  require leaders.size == windows.around.size
+  require every center, leader in leaders { leads(leader, center, grid, windows, taken) }
+  require every leader in leaders { score_of(leader) <= score_of(best) }
+  claim is_unbeaten(score_of(best), grid, windows, taken)
+
+  prove every rival: Candidate {
+    if rival.is_open(grid, windows, taken) {
+      rival.center < leaders.size
+        and leads(leaders[rival.center], rival.center, grid, windows, taken)
+        and not (rival.score > score_of(best))
+    }
+  }
+}
+
+// Taking another window only closes rivals.
+proof fn leaders_still_lead(
+  leaders: [Candidate?],
+  grid: Grid,
+  windows: Windows,
+  taken: [Candidate],
+  next: Candidate,
+) {
+  require every center, leader in leaders { leads(leader, center, grid, windows, taken) }
+  claim every center, leader in leaders { leads(leader, center, grid, windows, taken + [next]) }
+
+  prove every rival: Candidate {
+    if rival.is_open(grid, windows, taken + [next]) { rival.is_open(grid, windows, taken) }
+  }
+}
+
+// A window that's larger than the first `done` neighborhoods is at least as large as the next.
+proof fn no_size_is_skipped(center: Int, done: Int, grid: Grid, windows: Windows) {
+  require 0 <= center < windows.around.size, 0 <= done <= windows.around[center].neighborhoods.size
+
+  spec sizes = windows.around[center].neighborhoods
+  claim every rival: Candidate {
+    if rival.center == center and rival.is_valid(grid, windows) {
+      (done > 0 and rival.places.size <= sizes[done - 1].size)
+        or (done < sizes.size and rival.places.size >= sizes[done].size)
+    }
+  }
+}
+
+proof fn taken_cells_stay_level(before: [Running], start: Int, end: Int) {
+  require 0 <= start <= end < before.size
+  require every period in start..end { taken_in(before, period) == 0 }
+  claim before[end].taken_cells == before[start].taken_cells
+  decreases end - start
+
+  if start < end {
+    taken_cells_stay_level(before, start, end - 1)
+    prove taken_in(before, end - 1) == 0
+  }
+}
+
+proof fn open_rivals_were_tried(
+  top: F64,
+  center: Int,
+  size: Int,
+  before: [Running],
+  grid: Grid,
+  windows: Windows,
+  taken: [Candidate],
+) {
+  require windows.fit(grid),
+    0 <= center < windows.around.size,
+    0 <= size <= windows.around[center].nearest.size
+  require are_running_totals(before, windows.around[center].nearest[..size], grid)
+  require counts_taken_cells(before, windows.around[center].nearest[..size], taken)
+  require are_settled(top, before, before.size, windows.spans, grid.total)
+  claim every rival: Candidate {
+    if rival.center == center
+        and rival.places.size == size
+        and rival.is_open(grid, windows, taken) {
+      not (rival.score > top)
+    }
+  } by {
+    prove rival.places == windows.around[center].nearest[..size]
+      and allows(windows.spans, rival.start, rival.end)
+    prove is_settled(top, before, rival.start, rival.end, grid.total)
+    prove every period in rival.start..rival.end { taken_in(before, period) == 0 }
+    taken_cells_stay_level(before, rival.start, rival.end)
+    span_sums_subtract(grid, grid.counts, rival.places, rival.start, rival.end)
+    span_sums_subtract(grid, grid.weights, rival.places, rival.start, rival.end)
+    prove rival.tally.events == before[rival.end].events - before[rival.start].events
+    prove rival.tally.weight == before[rival.end].weight - before[rival.start].weight
   }
 }
