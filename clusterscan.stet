@@ -113,6 +113,9 @@ pub fn scan(
   claim if succeeds {
     any strongest(grid, searched, _) returned found {
       grid.has_rows(counts)
+        and (every center, each in searched.around {
+          each.has_every_disc(center, counts.size, distance, limits)
+        })
         and found.size == result.clusters.size
         and (every i, cluster in result.clusters {
           is_report_of(cluster, found[i]) and is_unbeaten(cluster.score, grid, searched, found[..i])

@@ -1,5 +1,7 @@
 // The windows that a search looks through. A window is a neighborhood over a span of periods.
 
+part proofs/windows
+
 import parallel
 import ./discs {
   are_distinct_places, are_valid_distances, can_measure_from, is_disc, is_in_reach, measured,
@@ -70,6 +72,44 @@ pub spec fn Surroundings.has_only_discs(
   }
 }
 
+// The center alone is a neighborhood, and so is every larger disc around it that's within the
+// limits.
+pub spec fn Surroundings.has_every_disc(
+  self,
+  center: Int,
+  place_count: Int,
+  distance: pure fn(Int, Int) -> F64,
+  limits: Limits,
+) -> Bool {
+  opaque
+
+  (any neighborhood in @neighborhoods { neighborhood.size == 1 }) and every places: List<Int> {
+    every radius: F64 {
+      if is_allowed_disc(places, radius, place_count, distance, limits) and places[0] == center {
+        has_radius(@neighborhoods, radius)
+      }
+    }
+  }
+}
+
+// A disc of more than one place, that's within the limits.
+spec fn is_allowed_disc(
+  places: [Int],
+  radius: F64,
+  place_count: Int,
+  distance: pure fn(Int, Int) -> F64,
+  limits: Limits,
+) -> Bool {
+  1 < places.size <= limits.max_places
+    and radius <= limits.max_radius
+    and are_distinct_places(places, place_count)
+    and is_disc(places, radius, place_count, distance)
+}
+
+spec fn has_radius(neighborhoods: [Neighborhood], radius: F64) -> Bool {
+  any neighborhood in neighborhoods { neighborhood.size > 1 and neighborhood.radius == radius }
+}
+
 pub spec fn are_valid_limits(limits: Limits, period_count: Int) -> Bool {
   limits.max_radius >= 0.0
     and limits.min_periods <= limits.max_periods
@@ -94,6 +134,12 @@ pub fn Windows.new(
       and every each in result.around { each.has_only_discs(place_count, distance) }
   }
 
+  claim if succeeds {
+    every center, each in result.around {
+      each.has_every_disc(center, place_count, distance, limits)
+    }
+  }
+
   if limits.max_radius.is_nan() or limits.max_radius < 0.0 { fail Problem.bad_radius }
   if limits.min_periods > min(limits.max_periods, period_count) { fail Problem.no_time_span }
 
@@ -106,6 +152,7 @@ pub fn Windows.new(
   prove every each in around { each.is_within(limits) }
   prove every center, each in around { each.is_nested_around(center, place_count) }
   prove every each in around { each.has_only_discs(place_count, distance) }
+  prove every center, each in around { each.has_every_disc(center, place_count, distance, limits) }
   Windows { around, spans: Spans { period_count, limits } }
 }
 
@@ -120,6 +167,7 @@ fn surroundings(
   claim if succeeds { result.is_within(limits) }
   claim if succeeds { result.is_nested_around(center, place_count) }
   claim if succeeds { result.has_only_discs(place_count, distance) }
+  claim if succeeds { result.has_every_disc(center, place_count, distance, limits) }
 
   others = neighbors(center, place_count, distance, limits.max_radius)
   around = grow(center, others, limits)
@@ -141,10 +189,36 @@ fn surroundings(
     }
   }
 
+  proof no_disc_is_left_out(around, others, center, place_count, distance, limits)
   around
 }
 
 data Neighbor { place: Size, distance: F64 }
+
+spec fn are_neighbors(
+  others: [Neighbor],
+  center: Int,
+  place_count: Int,
+  distance: pure fn(Int, Int) -> F64,
+  max_radius: F64,
+) -> Bool {
+  (every neighbor in others {
+    neighbor.place < place_count
+      and neighbor.place != center
+      and neighbor.distance == measured(distance, center, neighbor.place)
+      and is_in_reach(neighbor.distance, max_radius)
+  })
+    and (every j in 0..others.size {
+      every i in 0..j {
+        others[i].place != others[j].place and others[i].distance <= others[j].distance
+      }
+    })
+    and every place in 0..place_count {
+      if place != center and is_in_reach(measured(distance, center, place), max_radius) {
+        any neighbor in others { neighbor.place == place }
+      }
+    }
+}
 
 // The other places that are within reach of the center, nearest first.
 fn neighbors(
@@ -154,28 +228,7 @@ fn neighbors(
   max_radius: F64,
 ) -> List<Neighbor> {
   claim if succeeds {
-    every neighbor in result {
-      neighbor.place < place_count
-        and neighbor.place != center
-        and neighbor.distance == measured(distance, center, neighbor.place)
-        and is_in_reach(neighbor.distance, max_radius)
-    }
-  }
-
-  claim if succeeds {
-    every j in 0..result.size {
-      every i in 0..j {
-        result[i].place != result[j].place and result[i].distance <= result[j].distance
-      }
-    }
-  }
-
-  claim if succeeds {
-    every place in 0..place_count {
-      if place != center and is_in_reach(measured(distance, center, place), max_radius) {
-        any neighbor in result { neighbor.place == place }
-      }
-    }
+    are_neighbors(result, center, place_count, distance, max_radius)
   }
 
   claim succeeds == can_measure_from(center, distance, place_count)
@@ -217,9 +270,16 @@ fn grow(center: Size, others: [Neighbor], limits: Limits) -> Surroundings {
     neighborhood.size <= result.nearest.size and ends_a_tie(neighborhood, others)
   }
 
+  claim any neighborhood in result.neighborhoods { neighborhood.size == 1 }
+  claim ends_every_tie(result.neighborhoods, others, min(others.size, limits.max_places - 1))
+
   var nearest: List<Int> = [center]
   var neighborhoods: List<Neighborhood> = [Neighborhood { size: 1, radius: 0.0 }]
   for at, neighbor in others.first_items(limits.max_places - 1) {
+    invariant ends_every_tie(neighborhoods, others, at)
+      and neighborhoods.size > 0
+      and neighborhoods[0].size == 1
+
     nearest.push(neighbor.place)
     is_tied = others.get(at + 1) is some(next) and next.distance == neighbor.distance
     if not is_tied {
@@ -238,6 +298,15 @@ spec fn ends_a_tie(neighborhood: Neighborhood, others: [Neighbor]) -> Bool {
   last < others.size
     and neighborhood.radius == others[last].distance
     and (last + 1 == others.size or others[last + 1].distance != neighborhood.radius)
+}
+
+// There's a neighborhood for each tie that ends among the first `count` others.
+spec fn ends_every_tie(neighborhoods: [Neighborhood], others: [Neighbor], count: Int) -> Bool {
+  every at, neighbor in others {
+    if at < count and (at + 1 == others.size or others[at + 1].distance != neighbor.distance) {
+      has_radius(neighborhoods, neighbor.distance)
+    }
+  }
 }
 
 // Every end from this one up to and including the number of periods is allowed.
