@@ -119,6 +119,48 @@ test "each simulated map gets the model's search, under all of the caller's limi
   }
 }
 
+// Counts and levels of every magnitude that's accepted, which the model's floats couldn't follow.
+fn extreme_world(edit rng: Rng) -> World {
+  world = random_world(edit rng)
+  most = (1 << 53) / world.counts.flatten().size
+  (spread, middle) = ([1, 30, 70, 2000][rng.below(4)], rng.between(-1074, 1023))
+  expected = world.expected.map(row => row.map(level => {
+    exponent = (middle + rng.between(-spread, spread)).clamp(-1074, 1023)
+    if level == 0.0 { 0.0 } else { (1.0 + rng.float()).ldexp(exponent) }
+  }))
+
+  counts = world.counts.map(row => row.map(count => {
+    if count == 0 { 0 } else { most >> [0, rng.below(54)][rng.below(2)] }
+  }))
+
+  World { ..world, counts, expected }
+}
+
+// A tie has to count against a cluster, so the two searches can't differ even by rounding.
+test "a simulated map gets exactly the best score that it would if it had been observed" (
+  seed: u64,
+) {
+  var rng = random.new(seed), twin = random.new(seed)
+  world = if rng.chance(0.5) { random_world(edit rng) } else { extreme_world(edit rng) }
+  map = Grid.new(world.counts, world.expected)
+  streams = twin.next()
+  for index, best in scan_world(world, seed, rng.between(1, 18)).simulated_scores {
+    var stream = random.stream(streams, index)
+    observed = scan_world(world.with_cells(redistribute(map, edit stream)), seed, 0)
+    expect best == (observed.clusters.first()?.score else 0.0)
+  }
+}
+
+test "extreme counts and levels give finite numbers that add up" (seed: u64) {
+  var rng = random.new(seed)
+  report = scan_world(extreme_world(edit rng), seed, 3)
+  expect report.simulated_scores.all(best => best.is_finite() and best >= 0.0)
+  for cluster in report.clusters {
+    expect cluster.score.is_finite() and cluster.expected > 0.0 and cluster.excess > 0.0
+    expect ((cluster.expected + cluster.excess) / F64(cluster.observed) - 1.0).abs() < 1e-14
+  }
+}
+
 // The best score and the chance of each way that three events can land on a map.
 fn every_outcome(world: World) -> List<(F64, F64)> {
   levels = world.expected.flatten()
