@@ -99,15 +99,11 @@ pub fn Grid.new(counts: [List<Int>], expected: [List<F64>]) -> Grid {
   for place, row in counts {
     invariant events == flat_counts.sum() and events == counts[..place].sum(done => done.sum())
     invariant levels.size == flat_counts.size and events <= max_events
-    invariant every done in 0..place { is_valid_row(counts[done], expected[done]) }
     invariant flat_counts.size == place * period_count
-    invariant flat_counts == counts[..place].flat_map(done => done)
 
     for period, count in row {
-      invariant flat_counts == counts[..place].flat_map(done => done) + row[..period]
       invariant is_valid_row(row[..period], expected[place][..period])
       invariant events == flat_counts.sum()
-      invariant events == counts[..place].sum(done => done.sum()) + row[..period].sum()
       invariant events == 0 or (events > 0 and levels.any(level => level > 0.0))
 
       level = expected[place][period]
@@ -123,7 +119,6 @@ pub fn Grid.new(counts: [List<Int>], expected: [List<F64>]) -> Grid {
     }
   }
 
-  proof rows_lie_end_to_end(counts, period_count)
   weights = to_weights(levels)
   total = Tally { events, weight: weights.sum() }
   Grid { place_count: counts.size, period_count, counts: flat_counts, weights, total }

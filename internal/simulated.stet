@@ -62,7 +62,7 @@ fn simulate_batch(grid: Grid, seed: u64, first: Int, size: Int) -> List<Lanes> {
 
   var cells = List.filled(grid.counts.size, [0.0; lane_count])
   for lane in 0..size {
-    invariant cells.size == grid.counts.size
+    // Filling one lane leaves the earlier ones as they were.
     invariant every done in 0..lane { holds_a_map(cells, done, grid) }
 
     var rng = random.stream(seed, first + lane)

@@ -89,9 +89,7 @@ pub fn strongest(grid: Grid, windows: Windows, max_count: Size) -> List<Candidat
   // A center's leader can only get weaker as windows are taken. So the centers don't need another
   // search until the strongest leader of all turns out to overlap one.
   while found.size < max_count {
-    invariant every candidate in found { candidate.is_valid(grid, windows) }
-    invariant are_strongest(found, grid, windows)
-    invariant leaders.size == grid.place_count
+    // Even a leader that overlaps a taken window is a limit on what its center can still score.
     invariant every center, leader in leaders { leads(leader, center, grid, windows, found) }
 
     best = best_of(leaders)
@@ -173,19 +171,18 @@ fn best_around(center: Size, grid: Grid, windows: Windows, taken: [Candidate]) -
     }
 
     for at, place in around.nearest[added..neighborhood.size] {
+      // The totals are those of the places that have been added so far.
       invariant are_running_totals(before, around.nearest[..added + at], grid)
       invariant counts_taken_cells(before, around.nearest[..added + at], taken)
 
       add_place(edit before, place, grid, taken)
     }
 
-    proof no_size_is_skipped(center, done, grid, windows)
     added = neighborhood.size
     try_spans(edit best, center, neighborhood, before, grid, windows)
     proof open_rivals_were_tried(score_of(best), center, added, before, grid, windows, taken)
   }
 
-  proof no_size_is_skipped(center, around.neighborhoods.size, grid, windows)
   best
 }
 
@@ -212,7 +209,6 @@ fn try_spans(
   places = windows.around[center].nearest[..neighborhood.size]
   spans = windows.spans
   for end in spans.first_end()..spans.period_count + 1 {
-    invariant is_around(best, center, grid, windows) and score_of(best) >= score_of(old best)
     invariant are_settled(score_of(best), before, end, spans, grid.total)
 
     spec top = score_of(best)
@@ -233,7 +229,6 @@ fn try_spans(
 
       proof span_sums_subtract(grid, grid.counts, places, start, end)
       proof span_sums_subtract(grid, grid.weights, places, start, end)
-      prove grid.has_tally(places, start, end, tally)
       strength = score(tally, grid.total)
 
       // Put this way, not even a NaN could become the best, which nothing would then beat.
@@ -252,7 +247,6 @@ fn try_spans(
         score: strength,
       }
 
-      prove rival.is_valid(grid, windows)
       best = rival
     }
   }
@@ -276,12 +270,6 @@ fn add_place(edit before: [Running], place: Size, grid: Grid, taken: [Candidate]
   for period in 0..grid.period_count {
     invariant so_far.events == grid.span_sum(grid.counts, place, 0, period)
     invariant so_far.weight == grid.span_sum(grid.weights, place, 0, period)
-    invariant every end in period + 1..before.size { before[end] == (old before)[end] }
-    invariant every end in 0..=period {
-      before[end].events == (old before)[end].events + grid.span_sum(grid.counts, place, 0, end)
-        and before[end].weight
-          == (old before)[end].weight + grid.span_sum(grid.weights, place, 0, end)
-    }
 
     invariant so_far.taken_cells == before[period].taken_cells - (old before)[period].taken_cells
     invariant every done in 0..period {

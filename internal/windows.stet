@@ -181,14 +181,6 @@ fn surroundings(
     }
   }
 
-  prove every neighborhood in around.neighborhoods {
-    every neighbor in others {
-      if neighborhood.size > 1 and neighbor.distance <= neighborhood.radius {
-        around.nearest[..neighborhood.size].has(neighbor.place)
-      }
-    }
-  }
-
   proof no_disc_is_left_out(around, others, center, place_count, distance, limits)
   around
 }
@@ -276,10 +268,6 @@ fn grow(center: Size, others: [Neighbor], limits: Limits) -> Surroundings {
   var nearest: List<Int> = [center]
   var neighborhoods: List<Neighborhood> = [Neighborhood { size: 1, radius: 0.0 }]
   for at, neighbor in others.first_items(limits.max_places - 1) {
-    invariant ends_every_tie(neighborhoods, others, at)
-      and neighborhoods.size > 0
-      and neighborhoods[0].size == 1
-
     nearest.push(neighbor.place)
     is_tied = others.get(at + 1) is some(next) and next.distance == neighbor.distance
     if not is_tied {

@@ -12,22 +12,6 @@ proof fn a_part_is_at_most_the_whole(
   claim if are_valid_tables(counts, expected) {
     counts[..place].sum(row => row.sum()) + counts[place][..period + 1].sum() <= 1 << 53
   }
-
-  if are_valid_tables(counts, expected) {
-    prove every row in counts { row.sum() >= 0 }
-    prove counts[place][..period + 1].sum() <= counts[place].sum()
-    prove counts[..place + 1].sum(row => row.sum()) <= counts.sum(row => row.sum())
-  }
-}
-
-proof fn rows_lie_end_to_end(rows: [List<Int>], size: Int) {
-  require every row in rows { row.size == size }
-  claim rows.flat_map(row => row).size == rows.size * size
-  claim every at, row in rows {
-    row == rows.flat_map(each => each)[at * size..(at + 1) * size]
-  }
-
-  if rows.size > 0 { rows_lie_end_to_end(rows[..rows.size - 1], size) }
 }
 
 pub proof fn rows_hold_the_tally(
@@ -43,9 +27,4 @@ pub proof fn rows_hold_the_tally(
     0 <= start <= end <= grid.period_count
   require every place in places { 0 <= place < grid.place_count }
   claim tally.events == events_in(counts, places, start, end)
-
-  prove every place in places {
-    counts[place].size == grid.period_count
-      and grid.span_sum(grid.counts, place, start, end) == counts[place][start..end].sum()
-  }
 }

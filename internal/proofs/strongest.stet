@@ -135,35 +135,6 @@ proof fn leaders_still_lead(
 ) {
   require every center, leader in leaders { leads(leader, center, grid, windows, taken) }
   claim every center, leader in leaders { leads(leader, center, grid, windows, taken + [next]) }
-
-  prove every rival: Candidate {
-    if rival.is_open(grid, windows, taken + [next]) { rival.is_open(grid, windows, taken) }
-  }
-}
-
-// A window that's larger than the first `done` neighborhoods is at least as large as the next.
-proof fn no_size_is_skipped(center: Int, done: Int, grid: Grid, windows: Windows) {
-  require 0 <= center < windows.around.size, 0 <= done <= windows.around[center].neighborhoods.size
-
-  spec sizes = windows.around[center].neighborhoods
-  claim every rival: Candidate {
-    if rival.center == center and rival.is_valid(grid, windows) {
-      (done > 0 and rival.places.size <= sizes[done - 1].size)
-        or (done < sizes.size and rival.places.size >= sizes[done].size)
-    }
-  }
-}
-
-proof fn taken_cells_stay_level(before: [Running], start: Int, end: Int) {
-  require 0 <= start <= end < before.size
-  require every period in start..end { taken_in(before, period) == 0 }
-  claim before[end].taken_cells == before[start].taken_cells
-  decreases end - start
-
-  if start < end {
-    taken_cells_stay_level(before, start, end - 1)
-    prove taken_in(before, end - 1) == 0
-  }
 }
 
 proof fn open_rivals_were_tried(
@@ -190,12 +161,7 @@ proof fn open_rivals_were_tried(
   } by {
     prove rival.places == windows.around[center].nearest[..size]
       and allows(windows.spans, rival.start, rival.end)
-    prove is_settled(top, before, rival.start, rival.end, grid.total)
     prove every period in rival.start..rival.end { taken_in(before, period) == 0 }
-    taken_cells_stay_level(before, rival.start, rival.end)
     span_sums_subtract(grid, grid.counts, rival.places, rival.start, rival.end)
-    span_sums_subtract(grid, grid.weights, rival.places, rival.start, rival.end)
-    prove rival.tally.events == before[rival.end].events - before[rival.start].events
-    prove rival.tally.weight == before[rival.end].weight - before[rival.start].weight
   }
 }

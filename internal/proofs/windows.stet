@@ -22,7 +22,6 @@ proof fn no_disc_is_left_out(
       }
     }
   } by {
-    prove any neighbor in others { neighbor.place == places[places.size - 1] }
     if others.find_last_where(neighbor => neighbor.distance == radius) is some(last) {
       // The disc holds every neighbor up to the last at its radius, so those are within the size
       // limit.
@@ -31,8 +30,6 @@ proof fn no_disc_is_left_out(
       }
 
       pigeonhole(others[..last + 1], neighbor => Int(neighbor.place), places[1..])
-      prove others[last].distance == radius
-        and has_radius(around.neighborhoods, others[last].distance)
     }
   }
 }
