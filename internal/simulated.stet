@@ -24,7 +24,7 @@ type Lanes = [F64; lane_count]
 // The best score of each simulated map. Each map has its own stream of random numbers, so the
 // scores don't depend on how the work is shared among lanes and cores.
 pub fn simulated_scores(grid: Grid, windows: Windows, map_count: Size, seed: u64) -> List<F64> {
-  proved require windows.fit(grid)
+  require windows.around.size == grid.place_count, windows.spans.period_count == grid.period_count
   claim result.size == map_count
 
   batches = parallel.filled_by(map_count.ceil_div(lane_count), batch => {

@@ -70,7 +70,7 @@ spec fn are_strongest(found: [Candidate], grid: Grid, windows: Windows) -> Bool 
 
 // Returns the strongest window, then the strongest that doesn't overlap it, and so on.
 pub fn strongest(grid: Grid, windows: Windows, max_count: Size) -> List<Candidate> {
-  proved require windows.fit(grid)
+  require windows.around.size == grid.place_count, windows.spans.period_count == grid.period_count
   claim result.size <= max_count
   claim every candidate in result { candidate.is_valid(grid, windows) }
   claim every i, candidate in result {

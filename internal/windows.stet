@@ -36,6 +36,8 @@ pub type Windows { pub readonly around: List<Surroundings>, pub readonly spans: 
   claim every each in @around { each.is_within(@spans.limits) }
   claim every center, each in @around { each.is_nested_around(center, @around.size) }
 
+// A pub function spells this out in a plain `require`. A `proved require` there would make every
+// program that imports the package prove its claims again.
 pub spec fn Windows.fit(self, grid: Grid) -> Bool {
   @around.size == grid.place_count and @spans.period_count == grid.period_count
 }
