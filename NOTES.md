@@ -20,7 +20,7 @@
 - Places that are equally far from a center are listed in numerical order.
 - A place's distance to itself is never asked for.
 - A center is a neighborhood by itself, even if other places are at distance zero from it.
-- A map with no events, or with exactly the expected ones, gives a report with no clusters.
+- A map with no events, or with exactly the expected ones, gives a report with no clusters. Levels are taken as the floats that they are, so counts of 1, 2 and 3 against 0.1, 0.2 and 0.3 leave a cluster whose excess is about 10^-16.
 - With `simulations: 0`, clusters are still found, and every probability is 1.
 - A scan takes one number from the generator, and a refused scan takes none.
 - Expected levels are rounded up to steps of less than 10^-18 of their total, so a positive level never counts as zero.
