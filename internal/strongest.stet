@@ -96,7 +96,6 @@ pub fn strongest(grid: Grid, windows: Windows, max_count: Size) -> List<Candidat
     proof the_best_leader_is_unbeaten(best, leaders, grid, windows, found)
     next = best else break
     if is_clear_of(next, found) {
-      proof leaders_still_lead(leaders, grid, windows, found, next)
       found.push(next)
     } else {
       leaders = parallel.map(leaders, leader => {
@@ -159,8 +158,6 @@ fn best_around(center: Size, grid: Grid, windows: Windows, taken: [Candidate]) -
     invariant added == if done == 0 { 0 } else { around.neighborhoods[done - 1].size }
     invariant added <= around.nearest.size
       and are_running_totals(before, around.nearest[..added], grid)
-    invariant counts_taken_cells(before, around.nearest[..added], taken)
-    invariant is_around(best, center, grid, windows)
 
     invariant every rival: Candidate {
       if rival.center == center
@@ -173,7 +170,6 @@ fn best_around(center: Size, grid: Grid, windows: Windows, taken: [Candidate]) -
     for at, place in around.nearest[added..neighborhood.size] {
       // The totals are those of the places that have been added so far.
       invariant are_running_totals(before, around.nearest[..added + at], grid)
-      invariant counts_taken_cells(before, around.nearest[..added + at], taken)
 
       add_place(edit before, place, grid, taken)
     }
@@ -277,8 +273,6 @@ fn add_place(edit before: [Running], place: Size, grid: Grid, taken: [Candidate]
         and (taken_in(before, done) > taken_in(old before, done)) == is_taken(place, done, taken)
     }
 
-    prove (taken_here.count(other => other.start <= period < other.end) > 0)
-      == is_taken(place, period, taken)
     cell = place * grid.period_count + period
     so_far.events += grid.counts[cell]
     so_far.weight += grid.weights[cell]

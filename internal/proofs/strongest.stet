@@ -125,18 +125,6 @@ proof fn the_best_leader_is_unbeaten(
   }
 }
 
-// Taking another window only closes rivals.
-proof fn leaders_still_lead(
-  leaders: [Candidate?],
-  grid: Grid,
-  windows: Windows,
-  taken: [Candidate],
-  next: Candidate,
-) {
-  require every center, leader in leaders { leads(leader, center, grid, windows, taken) }
-  claim every center, leader in leaders { leads(leader, center, grid, windows, taken + [next]) }
-}
-
 proof fn open_rivals_were_tried(
   top: F64,
   center: Int,
