@@ -216,6 +216,18 @@ test "a lone event is no surprise, since every simulated map ties with it" {
   expect report.clusters.map(cluster => cluster.probability) == [1.0]
 }
 
+test "a lone event is no surprise where every place expects the same, however that's split" {
+  (usual, other) = each(([0.1, 0.1], [0.2, 0.0]), ([0.1, 0.2], [0.15, 0.15]))
+  var levels: List<List<F64>> = List.filled(500, usual)
+  var counts: List<List<Int>> = List.filled(500, [0, 0])
+  (levels[7], counts[7]) = (other, [1, 0])
+
+  var rng = random.new(1)
+  limits = Limits { max_places: 1, min_periods: 2 }
+  report = scan(counts, levels, miles_apart, limits, edit rng, simulations: 50)
+  expect report.clusters.map(cluster => cluster.probability) == [1.0]
+}
+
 test "a probability that can be worked out by hand is matched" {
   // Three events land in the same one of four places once in 16 maps.
   var rng = random.new(3)
