@@ -119,6 +119,38 @@ test "each simulated map gets the model's search, under all of the caller's limi
   }
 }
 
+// With few events and small whole levels, many windows tie that are made of different cells.
+fn sparse_world(edit rng: Rng) -> World {
+  world = random_world(edit rng)
+  expected = world.expected.map(row => row.map(_ => F64(rng.between(1, 3))))
+  var cells = List.filled(expected.flatten().size, 0)
+  for _ in 0..rng.between(1, 4) { cells[rng.below(cells.size)] += 1 }
+  World { ..world, expected }.with_cells(cells)
+}
+
+test "every map that's as strong as a cluster counts against it, in any unit of the levels" (
+  seed: u64,
+) {
+  var rng = random.new(seed), twin = random.new(seed)
+  streams = twin.next()
+  for _ in 0..10 {
+    whole = sparse_world(edit rng)
+    unit = (10.0 * rng.normal()).exp()
+    scaled = World { ..whole, expected: whole.expected.map(row => row.map(level => level * unit)) }
+    map = Grid.new(scaled.counts, scaled.expected)
+    rivals = List.filled_by(9, index => {
+      var stream = random.stream(streams, index)
+      whole.with_cells(redistribute(map, edit stream)).best_score([])
+    })
+
+    for cluster in scan_world(scaled, seed, 9).clusters {
+      strength = whole.score(cluster.window())
+      rank = 1 + rivals.count(best => best > strength or is_close(best, strength))
+      expect cluster.probability == F64(rank) / 10.0
+    }
+  }
+}
+
 // Counts and levels of every magnitude that's accepted, which the model's floats couldn't follow.
 fn extreme_world(edit rng: Rng) -> World {
   world = random_world(edit rng)
