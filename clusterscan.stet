@@ -147,7 +147,7 @@ pub fn scan(
   claim if succeeds {
     every cluster in result.clusters {
       cluster.probability
-        == F64(1 + result.simulated_scores.count(best => best >= cluster.score))
+        == F64(1 + result.simulated_scores.count(best => best >= cluster.score - 1e-7))
           / F64(1 + simulations)
     }
   }
@@ -206,10 +206,15 @@ fn judge(found: Candidate, map: Grid, scores: [F64]) -> Cluster {
   }
 }
 
+// Scores that should tie can differ in their last digits, as when one window's levels are 0.1 and
+// 0.2 and another's is 0.3. This is far above that rounding, and far below any evidence that
+// matters.
+const tie_margin = 1e-7
+
 // The observed map counts as one of the maps, and a tie counts against the cluster. So luck gives a
 // probability of p or less at most p of the time.
 fn probability(strength: F64, scores: [F64]) -> F64 {
   claim 0.0 < result <= 1.0
 
-  F64(1 + scores.count(best => best >= strength)) / F64(1 + scores.size)
+  F64(1 + scores.count(best => best >= strength - tie_margin)) / F64(1 + scores.size)
 }

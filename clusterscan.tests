@@ -67,7 +67,7 @@ test "a report agrees with the model" (seed: u64, simulations: u8) {
     away = [0.0] + cluster.places[1..].map(place => world.distances[cluster.places[0]][place])
     expect away.is_sorted() and away.last() == cluster.radius
 
-    rank = 1 + report.simulated_scores.count(best => best >= cluster.score)
+    rank = 1 + report.simulated_scores.count(best => best >= cluster.score - 1e-7)
     expect cluster.probability == F64(rank) / F64(simulations % 20 + 1)
     taken.push(window)
   }
@@ -168,7 +168,7 @@ fn extreme_world(edit rng: Rng) -> World {
   World { ..world, counts, expected }
 }
 
-// A tie has to count against a cluster, so the two searches can't differ even by rounding.
+// The two searches are meant to be one and the same, so they can't differ even by rounding.
 test "a simulated map gets exactly the best score that it would if it had been observed" (
   seed: u64,
 ) {

@@ -1,7 +1,7 @@
 // The caller's counts and expected levels, checked and laid out for the search.
 //
-// Expected levels become whole-number weights. Sums of those are exact in any order, so two windows
-// that should tie do tie, whether they're on the observed map or on a simulated one.
+// Expected levels become whole-number weights. Sums of those are exact in any order, so a window
+// has the same weight on the observed map as on a simulated one.
 
 part proofs/grid
 
