@@ -164,7 +164,9 @@ fn surroundings(
   distance: pure fn(Int, Int) -> F64,
   limits: Limits,
 ) -> Surroundings {
-  proved require center < place_count and limits.max_radius >= 0.0
+  // As a `proved require`, this would fail where an importer proves the parallel loop that calls
+  // it.
+  require center < place_count, limits.max_radius >= 0.0
   claim succeeds == can_measure_from(center, distance, place_count)
   claim if succeeds { result.is_within(limits) }
   claim if succeeds { result.is_nested_around(center, place_count) }
