@@ -1,0 +1,49 @@
+// Checks that a scan's time grows no faster than README.md says.
+
+import clusterscan { Limits }
+import random
+import tasks
+
+data Job {
+  places: Size = 1000,
+  periods: Size = 20,
+  limits: Limits = Limits { max_places: 10, max_periods: 4 },
+  simulations: Size = 0,
+  max_clusters: Size = 1,
+}
+
+fn run(job: Job) {
+  var rng = random.new(1)
+  spots = List.filled_by(job.places, _ => (rng.float(), rng.float()))
+  counts = List.filled_by(job.places, _ => List.filled_by(job.periods, _ => rng.between(10, 30)))
+  report = clusterscan.scan(
+    counts,
+    List.filled(job.places, List.filled(job.periods, 1.0)),
+    (a, b) => (spots[a].0 - spots[b].0).hypot(spots[a].1 - spots[b].1),
+    job.limits,
+    edit rng,
+    job.simulations,
+    job.max_clusters,
+  )
+
+  if report.clusters.size < job.max_clusters { panic("the map has too few clusters for the job") }
+}
+
+// Each job runs on one thread, and the large one gets three times what it should need. Its limit is
+// on CPU time, so that other work on the machine doesn't count against it.
+fn expect_growth(what: Str, small: Job, large: Job, factor: Int) {
+  start = Clock.monotonic()
+  tasks.isolated(() => run(small))
+  allowed = (Clock.monotonic() - start) * (3 * factor)
+  tasks.isolated(
+    limits: tasks.Limits { cpu: :total(allowed) },
+    () => run(large),
+  ) catch tasks.StopReport(_) {
+    Log.line("the time grows too fast with {what}")
+    panic("a scan took far longer than it should")
+  }
+}
+
+fn main() {
+  expect_growth("clusters", Job { max_clusters: 250 }, Job { max_clusters: 5000 }, 20)
+}
