@@ -46,4 +46,16 @@ fn expect_growth(what: Str, small: Job, large: Job, factor: Int) {
 
 fn main() {
   expect_growth("clusters", Job { max_clusters: 250 }, Job { max_clusters: 5000 }, 20)
+  expect_growth("simulations", Job { simulations: 64 }, Job { simulations: 1024 }, 16)
+
+  // A larger map has more clusters to list, so these grow together.
+  base = Job { places: 200, periods: 40, simulations: 16, max_clusters: 400 }
+  expect_growth("places", base, Job { ..base, places: 1600, max_clusters: 3200 }, 8 * 8)
+  expect_growth("periods", base, Job { ..base, periods: 320, max_clusters: 3200 }, 8 * 8)
+
+  wider = Limits { ..base.limits, max_places: 160 }
+  expect_growth("max_places", base, Job { ..base, limits: wider }, 16)
+
+  longer = Limits { ..base.limits, max_periods: 40 }
+  expect_growth("max_periods", base, Job { ..base, limits: longer }, 10)
 }
