@@ -52,7 +52,7 @@ spec fn Candidate.is_open(self, grid: Grid, windows: Windows, taken: [Candidate]
 }
 
 spec fn share_a_cell(a: Candidate, b: Candidate) -> Bool {
-  a.start < b.end and b.start < a.end and any place in a.places { b.places.has(place) }
+  max(a.start, b.start) < min(a.end, b.end) and any place in a.places { b.places.has(place) }
 }
 
 // No open window scores more than this.
@@ -68,13 +68,57 @@ spec fn are_strongest(found: [Candidate], grid: Grid, windows: Windows) -> Bool 
   }
 }
 
+// The windows that have been chosen. Their cells are marked by place and then by period, so that
+// looking for an overlap takes no longer as more are chosen.
+type Taken { found: List<Candidate>, cells: List<List<Bool>> }
+  claim every place, row in @cells {
+    every period, is_marked in row { is_marked == is_taken(place, period, @found) }
+  }
+
+fn Taken.add(edit self, take next: Candidate) {
+  claim identical(@found, old @found + [next])
+
+  for done, member in next.places {
+    invariant every place, row in @cells {
+      every period, is_marked in row {
+        is_marked
+          == (is_taken(place, period, @found)
+            or (next.places[..done].has(place) and next.start <= period < next.end))
+      }
+    }
+
+    @cells[member][next.start..next.end].fill(true)
+  }
+
+  @found.push(next)
+}
+
+fn Taken.overlaps(self, candidate: Candidate) -> Bool {
+  claim result == any other in @found { share_a_cell(candidate, other) }
+
+  for place in candidate.places {
+    marks = @cells[place][candidate.start..candidate.end]
+    if marks.has(true) { return true }
+
+    // Two spans that meet both hold the later of their starts. An importer's proof needs this step.
+    prove every other in @found {
+      if other.places.has(place)
+          and max(candidate.start, other.start) < min(candidate.end, other.end) {
+        marks[max(candidate.start, other.start) - candidate.start]
+      }
+    }
+  }
+
+  false
+}
+
 // Returns the strongest window, then the strongest that doesn't overlap it, and so on.
 pub fn strongest(grid: Grid, windows: Windows, max_count: Size) -> List<Candidate> {
   require windows.around.size == grid.place_count, windows.spans.period_count == grid.period_count
   claim result.size <= max_count
   claim every candidate in result { candidate.is_valid(grid, windows) }
   claim every i, candidate in result {
-    every earlier in result[..i] { not overlap(candidate, earlier) }
+    every earlier in result[..i] { not share_a_cell(candidate, earlier) }
   }
 
   // Nothing stronger is missed, and the list is only short if no window with a score is left.
@@ -82,39 +126,36 @@ pub fn strongest(grid: Grid, windows: Windows, max_count: Size) -> List<Candidat
   claim every i in 1..result.size { result[i - 1].score >= result[i].score }
   claim result.size == max_count or is_unbeaten(0.0, grid, windows, result)
 
-  var found = List<Candidate>()
+  var taken = Taken {
+    found: [],
+    cells: List.filled(grid.place_count, List.filled(grid.period_count, false)),
+  }
+
   var leaders =
-    parallel.filled_by(grid.place_count, center => { best_around(center, grid, windows, found) })
+    parallel.filled_by(grid.place_count, center => { best_around(center, grid, windows, taken) })
 
   // A center's leader can only get weaker as windows are taken. So the centers don't need another
   // search until the strongest leader of all turns out to overlap one.
-  while found.size < max_count {
+  while taken.found.size < max_count {
     // Even a leader that overlaps a taken window is a limit on what its center can still score.
-    invariant every center, leader in leaders { leads(leader, center, grid, windows, found) }
+    invariant every center, leader in leaders { leads(leader, center, grid, windows, taken.found) }
 
     best = best_of(leaders)
-    proof the_best_leader_is_unbeaten(best, leaders, grid, windows, found)
+    proof the_best_leader_is_unbeaten(best, leaders, grid, windows, taken.found)
     next = best else break
-    if is_clear_of(next, found) {
-      found.push(next)
-    } else {
+    if taken.overlaps(next) {
       leaders = parallel.map(leaders, leader => {
         last = try leader
-        if is_clear_of(last, found) { last } else { best_around(last.center, grid, windows, found) }
+        if taken.overlaps(last) { best_around(last.center, grid, windows, taken) } else { last }
       })
+    } else {
+      taken.add(next)
     }
   }
 
+  found = take taken.found
   prove every i in 1..found.size { found[i].is_open(grid, windows, found[..i - 1]) }
   found
-}
-
-fn is_clear_of(candidate: Candidate, taken: [Candidate]) -> Bool {
-  not taken.any(other => overlap(candidate, other))
-}
-
-fn overlap(a: Candidate, b: Candidate) -> Bool {
-  a.start < b.end and b.start < a.end and a.places.any(place => b.places.has(place))
 }
 
 // Among equal scores the tighter window wins, so that a cluster isn't padded with cells where
@@ -147,9 +188,9 @@ fn best_of(leaders: [Candidate?]) -> Candidate? {
 data Running { events: Int = 0, weight: Int = 0, taken_cells: Int = 0 }
 
 // The strongest window around one center that overlaps none of those taken.
-fn best_around(center: Size, grid: Grid, windows: Windows, taken: [Candidate]) -> Candidate? {
+fn best_around(center: Size, grid: Grid, windows: Windows, taken: Taken) -> Candidate? {
   proved require windows.fit(grid)
-  claim leads(result, center, grid, windows, taken)
+  claim leads(result, center, grid, windows, taken.found)
 
   around = windows.around[center]
   var before = List.filled(grid.period_count + 1, Running {})
@@ -162,7 +203,7 @@ fn best_around(center: Size, grid: Grid, windows: Windows, taken: [Candidate]) -
     invariant every rival: Candidate {
       if rival.center == center
           and rival.places.size <= added
-          and rival.is_open(grid, windows, taken) {
+          and rival.is_open(grid, windows, taken.found) {
         not (rival.score > score_of(best))
       }
     }
@@ -176,7 +217,7 @@ fn best_around(center: Size, grid: Grid, windows: Windows, taken: [Candidate]) -
 
     added = neighborhood.size
     try_spans(edit best, center, neighborhood, before, grid, windows)
-    proof open_rivals_were_tried(score_of(best), center, added, before, grid, windows, taken)
+    proof open_rivals_were_tried(score_of(best), center, added, before, grid, windows, taken.found)
   }
 
   best
@@ -248,7 +289,7 @@ fn try_spans(
   }
 }
 
-fn add_place(edit before: [Running], place: Size, grid: Grid, taken: [Candidate]) {
+fn add_place(edit before: [Running], place: Size, grid: Grid, taken: Taken) {
   proved require place < grid.place_count and before.size == grid.period_count + 1
   claim every end, running in before {
     running.events == (old before)[end].events + grid.span_sum(grid.counts, place, 0, end)
@@ -258,10 +299,9 @@ fn add_place(edit before: [Running], place: Size, grid: Grid, taken: [Candidate]
   claim every period in 0..grid.period_count {
     taken_in(before, period) >= taken_in(old before, period)
       and (taken_in(before, period) > taken_in(old before, period))
-        == is_taken(place, period, taken)
+        == is_taken(place, period, taken.found)
   }
 
-  taken_here = taken.filter(other => other.places.has(place))
   var so_far = Running {}
   for period in 0..grid.period_count {
     invariant so_far.events == grid.span_sum(grid.counts, place, 0, period)
@@ -270,13 +310,14 @@ fn add_place(edit before: [Running], place: Size, grid: Grid, taken: [Candidate]
     invariant so_far.taken_cells == before[period].taken_cells - (old before)[period].taken_cells
     invariant every done in 0..period {
       taken_in(before, done) >= taken_in(old before, done)
-        and (taken_in(before, done) > taken_in(old before, done)) == is_taken(place, done, taken)
+        and (taken_in(before, done) > taken_in(old before, done))
+          == is_taken(place, done, taken.found)
     }
 
     cell = place * grid.period_count + period
     so_far.events += grid.counts[cell]
     so_far.weight += grid.weights[cell]
-    so_far.taken_cells += taken_here.count(other => other.start <= period < other.end)
+    so_far.taken_cells += Int(taken.cells[place][period])
 
     edit running = before[period + 1]
     running.events += so_far.events

@@ -1,6 +1,7 @@
 // Checks that a scan's time grows no faster than README.md says.
 
 import clusterscan { Limits }
+import cores
 import random
 import tasks
 
@@ -29,11 +30,11 @@ fn run(job: Job) {
   if report.clusters.size < job.max_clusters { panic("the map has too few clusters for the job") }
 }
 
-// Each job runs on one thread, and the large one gets three times what it should need. Its limit is
+// The large job gets three times what it should need. Its limit is
 // on CPU time, so that other work on the machine doesn't count against it.
 fn expect_growth(what: Str, small: Job, large: Job, factor: Int) {
   start = Clock.monotonic()
-  tasks.isolated(() => run(small))
+  run(small)
   allowed = (Clock.monotonic() - start) * (3 * factor)
   tasks.isolated(
     limits: tasks.Limits { cpu: :total(allowed) },
@@ -45,6 +46,8 @@ fn expect_growth(what: Str, small: Job, large: Job, factor: Int) {
 }
 
 fn main() {
+  // An isolated call has one thread, so the small jobs are timed on one too.
+  cores.at_most(1)
   expect_growth("clusters", Job { max_clusters: 250 }, Job { max_clusters: 5000 }, 20)
   expect_growth("simulations", Job { simulations: 64 }, Job { simulations: 1024 }, 16)
 
