@@ -138,7 +138,7 @@ fn to_weights(levels: [F64]) -> List<Int> {
   claim every cell, weight in result { weight >= 0 and (weight > 0) == (levels[cell] > 0.0) }
 
   // The levels are brought below 1 before they're added, since their own sum could overflow.
-  (_, largest_exponent) = (levels.max() else 0.0).frexp()
+  (_, largest_exponent) = (levels.max() else panic("a map has at least one cell")).frexp()
   (_, sum_exponent) = levels.sum(level => level.ldexp(-largest_exponent)).frexp()
   shift = weight_bits - largest_exponent - sum_exponent
 
