@@ -356,6 +356,16 @@ test "a map with exactly the expected events has no clusters" (seed: u64) {
   expect scan_world(World { ..world, expected }, seed, 1).clusters.is_empty()
 }
 
+test "a cluster that only the rounding of levels makes has a probability of 1" (seed: u64) {
+  var rng = random.new(seed)
+  world = random_world(edit rng)
+  unit = (10.0 * rng.normal()).exp()
+  expected = world.counts.map(row => row.map(count => F64(count) * unit))
+  for cluster in scan_world(World { ..world, expected }, seed, 9).clusters {
+    expect cluster.probability == 1.0 and cluster.excess < 1e-9 * cluster.expected
+  }
+}
+
 test "a map with no events has no clusters" {
   var rng = random.new(6)
   level = each(0.0, 1.0)
