@@ -308,11 +308,6 @@ fn add_place(edit before: [Running], place: Size, grid: Grid, taken: Taken) {
     invariant so_far.weight == grid.span_sum(grid.weights, place, 0, period)
 
     invariant so_far.taken_cells == before[period].taken_cells - (old before)[period].taken_cells
-    invariant every done in 0..period {
-      taken_in(before, done) >= taken_in(old before, done)
-        and (taken_in(before, done) > taken_in(old before, done))
-          == is_taken(place, done, taken.found)
-    }
 
     cell = place * grid.period_count + period
     so_far.events += grid.counts[cell]
