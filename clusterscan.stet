@@ -58,6 +58,8 @@ pub data Report {
   clusters: List<Cluster>,
   // The best score of each simulated map, in the order that they were made.
   simulated_scores: List<F64>,
+  // Each cell's expected events, in the shape of the counts. Clusters are measured against these.
+  expected: List<List<F64>> = [],
 }
 
 // Finds the strongest clusters, and judges them against `simulations` maps that have the same
@@ -156,13 +158,18 @@ pub fn scan(
     every cluster in result.clusters { 0.0 < cluster.probability <= 1.0 }
   }
 
+  claim if succeeds {
+    result.expected.size == counts.size
+      and every row in result.expected { row.size == counts[0].size }
+  }
+
   map = Grid.new(counts, expected)
   allowed = Windows.new(map.place_count, map.period_count, distance, limits)
   scores = simulated_scores(map, allowed, simulations, rng.next())
   candidates = strongest(map, allowed, max_clusters)
   proof candidates_match_the_input(candidates, counts, distance, map, allowed)
   clusters = candidates.map(found => judge(found, map, scores))
-  Report { clusters, simulated_scores: scores }
+  Report { clusters, simulated_scores: scores, expected: expected_table(map) }
 }
 
 pub spec fn share_a_cell(a: Cluster, b: Cluster) -> Bool {
@@ -199,11 +206,17 @@ fn judge(found: Candidate, map: Grid, scores: [F64]) -> Cluster {
     first_period: found.start,
     last_period: found.end - 1,
     observed: found.tally.events,
-    expected: expected_events(found.tally, map.total),
+    expected: expected_events(found.tally.weight, map.total),
     excess: excess_events(found.tally, map.total),
     score: found.score,
     probability: probability(found.score, scores),
   }
+}
+
+fn expected_table(map: Grid) -> List<List<F64>> {
+  List.filled_by(map.place_count, place => {
+    map.weights.chunk(place, map.period_count).map(weight => expected_events(weight, map.total))
+  })
 }
 
 // Scores that should tie can differ in their last digits, as when one window's levels are 0.1 and

@@ -75,6 +75,16 @@ test "a report agrees with the model" (seed: u64, simulations: u8) {
   expect world.best_score(taken) == 0.0
 }
 
+test "a report has the model's expected events for each cell" (seed: u64) {
+  var rng = random.new(seed)
+  world = random_world(edit rng)
+  table = scan_world(world, seed, 0).expected
+  expect table.map(row => row.size) == world.counts.map(row => row.size)
+  for place, row in table {
+    for period, events in row { expect is_close(events, world.expected_at(place, period)) }
+  }
+}
+
 test "ties go to fewer places, fewer periods, the lower center and then the earlier span" (
   seed: u64,
 ) {
@@ -370,7 +380,7 @@ test "a map with no events has no clusters" {
   var rng = random.new(6)
   level = each(0.0, 1.0)
   report = scan([[0, 0]], [[level, level]], miles_apart, Limits { max_places: 1 }, edit rng, 2)
-  expect report == Report { clusters: [], simulated_scores: [0.0, 0.0] }
+  expect report == Report { clusters: [], simulated_scores: [0.0, 0.0], expected: [[0.0, 0.0]] }
 }
 
 // Returns the message of a scan's refusal, and expects it to have left the generator alone.

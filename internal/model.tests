@@ -91,15 +91,27 @@ pub fn Window.overlaps(self, other: Window) -> Bool {
   false
 }
 
-pub fn World.events(self) -> Int { @counts.flatten().sum() }
+pub fn World.events(self) -> Int { @counts.sum(row => row.sum()) }
 
 pub fn World.observed_in(self, window: Window) -> Int {
   window.places.sum(place => @counts[place][window.first..window.last + 1].sum())
 }
 
+pub fn World.expected_at(self, place: Int, period: Int) -> F64 {
+  share(@events(), @expected[place][period], @expected.sum(row => row.sum()))
+}
+
+fn share(events: Int, part: F64, whole: F64) -> F64 {
+  if events == 0 { 0.0 } else { F64(events) * part / whole }
+}
+
 pub fn World.expected_in(self, window: Window) -> F64 {
-  level = window.places.sum(place => @expected[place][window.first..window.last + 1].sum())
-  F64(@events()) * level / @expected.flatten().sum()
+  var events = 0.0
+  for place in window.places {
+    for period in window.first..=window.last { events += @expected_at(place, period) }
+  }
+
+  events
 }
 
 pub fn World.score(self, window: Window) -> F64 {

@@ -2,9 +2,12 @@
 
 import ./grid { Tally }
 
-// The window's share of all the events, going by its weight.
-pub fn expected_events(window: Tally, total: Tally) -> F64 {
-  F64(total.events) * F64(window.weight) / F64(total.weight)
+// The share of all the events that goes with this much weight.
+pub fn expected_events(weight: Int, total: Tally) -> F64 {
+  // A map with no events may have no weight at all.
+  if weight == 0 { return 0.0 }
+
+  F64(total.events) * F64(weight) / F64(total.weight)
 }
 
 // How many more events the window has than expected. The sign is exact.
@@ -33,7 +36,7 @@ fn deviance(part: Tally, total: Tally, excess: F64) -> F64 {
   if part.events == 0 { return -excess }
 
   events = F64(part.events)
-  expected = expected_events(part, total)
+  expected = expected_events(part.weight, total)
   gap = excess / (events + expected)
   if gap.abs() >= 0.1 { return events * (events / expected).ln() - excess }
 

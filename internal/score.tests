@@ -22,7 +22,7 @@ test "a window with no excess scores nothing" {
 }
 
 test "expected and excess events make up the observed ones" {
-  expect expected_events(tally(20, 1), tally(100, 8)) == 12.5
+  expect expected_events(1, tally(100, 8)) == 12.5
   expect excess_events(tally(20, 1), tally(100, 8)) == 7.5
 }
 
