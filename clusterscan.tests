@@ -430,3 +430,16 @@ test "a refusal says what's wrong and where, and takes no random number" {
   expect refusal(World { ..good, limits: Limits { max_places: 2, min_periods: 3 } })
     == "min_periods is more than max_periods, or than the map has"
 }
+
+// These are the last digits that callers got before a scan could allow for anything.
+test "a seed gives the answers that it always has" {
+  var rng = random.new(11)
+  counts: List<List<Int>> = [[3, 0, 14], [250, 310, 190], [7, 1, 9]]
+  levels: List<List<F64>> = [[0.3, 0.0, 0.7], [21.0, 29.5, 20.1], [0.9, 0.2, 0.4]]
+  report = scan(counts, levels, miles_apart, Limits { max_places: 2 }, edit rng, 3, 2)
+  expect report.simulated_scores == [0.38471720765018247, 1.2840670297528776, 1.4663189939748127]
+  expect report.clusters.map(found => (found.expected, found.excess, found.score)) == [
+    (7.507523939808482, 6.49247606019152, 2.258865312695965),
+    (4.290013679890562, 4.70998632010944, 1.9726800954199621),
+  ]
+}
