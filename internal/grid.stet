@@ -10,19 +10,32 @@ import ./problem { Cell, Problem }
 // Floats hold every whole number up to here.
 pub const max_events = 1 << 53
 
-// The weights add up to about 2^61 at most, which leaves room in an Int for rounding them up.
-const weight_bits = 61
+// The shares add up to about 2^61 at most, which leaves room in an Int for rounding them up.
+const share_bits = 61
 
 // The events and the weight in some set of cells.
-pub data Tally { events: Int, weight: Int }
+pub data Tally { events: Int, weight: i128 }
 
-// Both lists hold all of place 0's periods, then all of place 1's, and so on.
+// The whole map's tally. Its `rate` is the same ratio of events to weight, in numbers that are
+// small enough for `events * rate.weight` to fit in an i128.
+pub data Total { events: Int, weight: i128, rate: Tally }
+
+// How many of a weight's low bits have to go for any sum of them to fit in an Int.
+pub fn Total.spare_bits(self) -> Int { 64 - u64(@weight >> 63).leading_zeros() }
+
+// A weight without those bits. It's rounded down, so it can only make a window look stronger.
+pub fn Total.rough(self, weight: i128) -> Int { Int(weight >> @spare_bits()) }
+
+// Each list holds all of place 0's periods, then all of place 1's, and so on.
 pub type Grid {
   pub readonly place_count: Size,
   pub readonly period_count: Size,
   pub readonly counts: List<Int>,
-  pub readonly weights: List<Int>,
-  pub readonly total: Tally,
+  // The levels as whole numbers, by which simulated events are scattered.
+  pub readonly shares: List<Int>,
+  // These are in proportion to the cells' expected events.
+  pub readonly weights: List<i128>,
+  pub readonly total: Total,
 }
   claim @counts.size == @place_count * @period_count
   claim @weights.size == @counts.size and every weight in @weights { weight >= 0 }
@@ -119,9 +132,11 @@ pub fn Grid.new(counts: [List<Int>], expected: [List<F64>]) -> Grid {
     }
   }
 
-  weights = to_weights(levels)
-  total = Tally { events, weight: weights.sum() }
-  Grid { place_count: counts.size, period_count, counts: flat_counts, weights, total }
+  shares = to_shares(levels)
+  weights = shares.map(share => i128(share))
+  weight = weights.sum()
+  total = Total { events, weight, rate: Tally { events, weight } }
+  Grid { place_count: counts.size, period_count, counts: flat_counts, shares, weights, total }
 }
 
 fn check_cell(cell: Cell, count: Int, level: F64) {
@@ -133,17 +148,17 @@ fn check_cell(cell: Cell, count: Int, level: F64) {
 }
 
 // Scales by a power of two, which keeps the exact ratios of levels such as populations.
-fn to_weights(levels: [F64]) -> List<Int> {
+fn to_shares(levels: [F64]) -> List<Int> {
   claim result.size == levels.size
-  claim every cell, weight in result { weight >= 0 and (weight > 0) == (levels[cell] > 0.0) }
+  claim every cell, share in result { share >= 0 and (share > 0) == (levels[cell] > 0.0) }
 
   // The levels are brought below 1 before they're added, since their own sum could overflow.
   (_, largest_exponent) = (levels.max() else panic("a map has at least one cell")).frexp()
   (_, sum_exponent) = levels.sum(level => level.ldexp(-largest_exponent)).frexp()
-  shift = weight_bits - largest_exponent - sum_exponent
+  shift = share_bits - largest_exponent - sum_exponent
 
   levels.map(level => {
-    weight = level.ldexp(shift).ceil().to_int(0) else panic("a checked level scales to an Int")
-    if level > 0.0 { max(weight, 1) } else { 0 }
+    share = level.ldexp(shift).ceil().to_int(0) else panic("a checked level scales to an Int")
+    if level > 0.0 { max(share, 1) } else { 0 }
   })
 }

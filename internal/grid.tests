@@ -4,29 +4,30 @@ test "cells are laid out place by place, with weights in the ratios of their lev
   expect grid.place_count == 2 and grid.period_count == 3
   expect grid.counts == [1, 2, 0, 4, 5, 6]
   expect grid.weights == [unit, 2 * unit, 0, 3 * unit, unit, unit]
-  expect grid.total == Tally { events: 18, weight: 8 * unit }
+  expect grid.total.events == 18 and grid.total.weight == 8 * unit
 }
 
 test "levels of any magnitude keep their ratios" {
   level = each(5e-324, 1e-300, 0.1, 1e300, F64.max_value() / 2.0)
-  weights = to_weights([level, 2.0 * level, level])
-  expect weights[0] >= 1 << 58
-  expect weights == [weights[0], 2 * weights[0], weights[0]]
+  shares = to_shares([level, 2.0 * level, level])
+  expect shares[0] >= 1 << 58
+  expect shares == [shares[0], 2 * shares[0], shares[0]]
 }
 
-test "a level that's tiny beside the rest still has some weight" {
-  expect to_weights([1e300, 1e-300, 0.0])[1..] == [1, 0]
+test "a level that's tiny beside the rest still has a share" {
+  expect to_shares([1e300, 1e-300, 0.0])[1..] == [1, 0]
 }
 
 test "levels are rounded up, to steps of less than 10^-18 of their total" {
   largest = each(1.0, 1.49, 1.99)
-  weights = to_weights([largest, 2.25.ldexp(-60)])
-  expect weights.sum() > 1_000_000_000_000_000_000
-  expect weights == [largest.ldexp(60).to_int_clamped(0), 3]
+  shares = to_shares([largest, 2.25.ldexp(-60)])
+  expect shares.sum() > 1_000_000_000_000_000_000
+  expect shares == [largest.ldexp(60).to_int_clamped(0), 3]
 }
 
 test "a map may expect nothing, if it has no events" {
-  expect Grid.new([[0, 0]], [[0.0, -0.0]]).total == Tally { events: 0, weight: 0 }
+  total = Grid.new([[0, 0]], [[0.0, -0.0]]).total
+  expect total.events == 0 and total.weight == 0
 }
 
 test "tables of the wrong shape are refused" {

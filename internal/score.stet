@@ -1,28 +1,33 @@
 // Kulldorff's scan statistic for Poisson counts.
 
-import ./grid { Tally }
+import ./grid { Tally, Total }
 
 // The share of all the events that goes with this much weight.
-pub fn expected_events(weight: Int, total: Tally) -> F64 {
+pub fn expected_events(weight: i128, total: Total) -> F64 {
   // A map with no events may have no weight at all.
   if weight == 0 { return 0.0 }
 
-  F64(total.events) * F64(weight) / F64(total.weight)
+  F64(total.rate.events) * to_float(weight) / to_float(total.rate.weight)
 }
 
 // How many more events the window has than expected. The sign is exact.
-pub fn excess_events(window: Tally, total: Tally) -> F64 {
-  F64(scaled_excess(window, total)) / F64(total.weight)
+pub fn excess_events(window: Tally, total: Total) -> F64 {
+  F64(scaled_excess(window, total)) / to_float(total.rate.weight)
 }
 
-// The excess times the total weight, which is a whole number.
-fn scaled_excess(window: Tally, total: Tally) -> i128 {
-  i128(window.events) * i128(total.weight) - i128(total.events) * i128(window.weight)
+// Gives the same as `F64(weight)`, and much sooner for a weight that fits in an Int.
+fn to_float(weight: i128) -> F64 {
+  if Int.of(weight) is some(small) { F64(small) } else { F64(weight) }
+}
+
+// The excess times the rate's weight, which is a whole number.
+fn scaled_excess(window: Tally, total: Total) -> i128 {
+  window.events * total.rate.weight - total.rate.events * window.weight
 }
 
 // The log of how much likelier the map is with a higher rate inside the window than with one rate
 // everywhere. It's 0 for a window that has no more events than expected.
-pub fn score(window: Tally, total: Tally) -> F64 {
+pub fn score(window: Tally, total: Total) -> F64 {
   if scaled_excess(window, total) <= 0 { return 0.0 }
 
   outside = Tally { events: total.events - window.events, weight: total.weight - window.weight }
@@ -32,7 +37,7 @@ pub fn score(window: Tally, total: Tally) -> F64 {
 
 // Returns events * ln(events / expected) - excess, which is never negative. The two excesses in a
 // score cancel, and leaving them in would drown a small score in their rounding.
-fn deviance(part: Tally, total: Tally, excess: F64) -> F64 {
+fn deviance(part: Tally, total: Total, excess: F64) -> F64 {
   if part.events == 0 { return -excess }
 
   events = F64(part.events)

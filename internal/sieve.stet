@@ -2,9 +2,10 @@
 //
 // The score is a convex function of a window's events and weight. So if two windows both score no
 // more than some floor, then so does any that lies on or under the straight line between them. A
-// sieve has such a line for each doubling of the weight.
+// sieve has such a line for each doubling of the weight. It goes by rough weights, which are
+// faster.
 
-import ./grid { Tally }
+import ./grid { Tally, Total }
 import ./score { score }
 
 // The lines are drawn for a slightly lower floor, which leaves room for rounding in the scores.
@@ -18,26 +19,22 @@ data Line { from_weight: Int = 0, events: F64 = 0.0, slope: F64 = 0.0 }
 // A line's index is the number of leading zeros in the weights that it covers.
 pub type Sieve { pub readonly floor: F64, lines: [Line; 65] }
 
-pub fn Sieve.new(floor: F64, total: Tally) -> Sieve {
-  var lines = [Line {}; 65]
-  var from = Tally { events: 0, weight: 0 }
-  while from.weight < total.weight {
-    weight = min(max(1, 2 * from.weight), total.weight)
-    to = Tally { events: most_events(weight, from.events, floor * floor_margin, total), weight }
-    slope = slope_margin * F64(to.events - from.events) / F64(to.weight - from.weight)
-    lines[line_index(from.weight)] = Line {
-      from_weight: from.weight,
-      events: F64(from.events),
-      slope,
-    }
-
-    from = to
+pub fn Sieve.new(floor: F64, total: Total) -> Sieve {
+  whole = total.rough(total.weight)
+  var lines = [Line {}; 65], from_weight = 0, from_events = 0
+  while from_weight < whole {
+    weight = from_weight + min(max(1, from_weight), whole - from_weight)
+    exact_weight = i128(weight) << total.spare_bits()
+    events = most_events(exact_weight, from_events, floor * floor_margin, total)
+    slope = slope_margin * F64(events - from_events) / F64(weight - from_weight)
+    lines[line_index(from_weight)] = Line { from_weight, events: F64(from_events), slope }
+    (from_weight, from_events) = (weight, events)
   }
 
   Sieve { floor, lines }
 }
 
-// A window of this weight can only score above the floor if it has more events than this.
+// A window of this rough weight can only score above the floor if it has more events than this.
 pub inline fn Sieve.threshold(self, weight: Int) -> F64 {
   line = @lines[line_index(weight)]
   line.events + (line.slope * F64(weight - line.from_weight)).floor()
@@ -47,7 +44,7 @@ inline fn line_index(weight: Int) -> Int { u64(weight).leading_zeros() }
 
 // The most events that a window of this weight can have without scoring above the floor, given a
 // number that's known to be safe.
-fn most_events(weight: Int, known_safe: Int, floor: F64, total: Tally) -> Int {
+fn most_events(weight: i128, known_safe: Int, floor: F64, total: Total) -> Int {
   var safe = known_safe, too_many = total.events + 1
   while too_many - safe > 1 {
     events = safe + (too_many - safe) / 2

@@ -5,19 +5,20 @@ fn any_magnitude(most: Int, edit rng: Rng) -> Int {
   rng.between(1, max(1, most >> rng.below(64 - u64(most).leading_zeros())))
 }
 
+fn whole(events: Int, weight: i128) -> Total {
+  Total { events, weight, rate: Tally { events, weight } }
+}
+
 fn expect_a_safe_sieve(seed: u64) {
   var rng = random.new(seed)
-  total = Tally {
-    events: any_magnitude(1 << 53, edit rng),
-    weight: any_magnitude(1 << 61, edit rng),
-  }
-
+  total = whole(any_magnitude(1 << 53, edit rng), any_magnitude(1 << 61, edit rng))
   floor = if rng.chance(0.1) { 0.0 } else { 40.0 * rng.float() }
   sieve = Sieve.new(floor, total)
   for _ in 0..100 {
-    part = any_magnitude(total.weight, edit rng)
+    all = Int(total.weight)
+    part = any_magnitude(all, edit rng)
     power_of_two = 1 << (63 - u64(part).leading_zeros())
-    for weight in [part, power_of_two, power_of_two - 1, total.weight - part, total.weight] {
+    for weight in [part, power_of_two, power_of_two - 1, all - part, all] {
       events = sieve.threshold(weight).to_int_clamped(0, total.events)
       expect score(Tally { events, weight }, total) <= floor
     }
@@ -30,8 +31,25 @@ test "a floor of zero survives rounding, in the threshold and in the score" {
   expect_a_safe_sieve(each(5693361857818929718, 14202301010048304126))
 }
 
+test "a rough weight rules out no window whose exact weight scores above the floor" (seed: u64) {
+  var rng = random.new(seed)
+  events = any_magnitude(1 << 53, edit rng)
+  unit: i128 = if rng.chance(0.5) { 1 << 72 } else { events }
+  total = Total { events, weight: events * unit, rate: Tally { events: 1, weight: unit } }
+  floor = if rng.chance(0.1) { 0.0 } else { 40.0 * rng.float() }
+  sieve = Sieve.new(floor, total)
+  for _ in 0..100 {
+    even = any_magnitude(events, edit rng) * unit
+    part = even >> rng.below(80)
+    for weight in [even, even - 1, part, total.weight - part, total.weight] {
+      most = sieve.threshold(total.rough(weight)).to_int_clamped(0, events)
+      expect score(Tally { events: most, weight }, total) <= floor
+    }
+  }
+}
+
 test "windows well under the floor are ruled out" {
-  total = Tally { events: each(100, 100_000, 1 << 50), weight: 3 << 59 }
+  total = whole(each(100, 100_000, 1 << 50), 3 << 59)
   sieve = Sieve.new(10.0, total)
   for weight in [3 << 50, 5 << 53, 7 << 55] {
     events = sieve.threshold(weight).to_int() else panic("a threshold is finite")
@@ -40,6 +58,6 @@ test "windows well under the floor are ruled out" {
 }
 
 test "a window with every event and nearly all of the weight isn't ruled out by rounding" {
-  total = Tally { events: each(1, 1000, 1 << 53), weight: each(1 << 61, (1 << 60) + 999) }
-  expect Sieve.new(0.0, total).threshold(total.weight - 1) < F64(total.events)
+  total = whole(each(1, 1000, 1 << 53), each(1 << 61, (1 << 60) + 999))
+  expect Sieve.new(0.0, total).threshold(Int(total.weight) - 1) < F64(total.events)
 }

@@ -1,11 +1,12 @@
 // Repeats the search on simulated maps, which is where nearly all of a scan's time goes.
 //
 // Maps are searched in batches, side by side in the lanes of vectors. They share each window's
-// weight, and the few windows that get through a sieve are the only ones that are scored.
+// rough weight, and the few windows that get through a sieve are the only ones that are weighed
+// exactly and scored.
 
 import parallel
 import random
-import ./grid { Grid, Tally }
+import ./grid { Grid, Tally, Total }
 import ./redistribute { redistribute }
 import ./score { score }
 import ./sieve { Sieve }
@@ -27,10 +28,11 @@ pub fn simulated_scores(grid: Grid, windows: Windows, map_count: Size, seed: u64
   require windows.around.size == grid.place_count, windows.spans.period_count == grid.period_count
   claim result.size == map_count
 
+  rough_weights = grid.weights.map(weight => grid.total.rough(weight))
   batches = parallel.filled_by(map_count.ceil_div(lane_count), batch => {
     first = batch * lane_count
     size = min(lane_count, map_count - first)
-    best_scores(simulate_batch(grid, seed, first, size), size, grid, windows)
+    best_scores(simulate_batch(grid, seed, first, size), size, grid, rough_weights, windows)
   })
 
   List.filled_by(map_count, index => batches[index / lane_count][index % lane_count])
@@ -46,7 +48,7 @@ spec fn holds_a_map(cells: [Lanes], lane: Int, grid: Grid) -> Bool {
 spec fn is_redistribution(counts: [Int], grid: Grid) -> Bool {
   counts.sum() == grid.counts.sum()
     and counts.size == grid.counts.size
-    and every cell, count in counts { count >= 0 and (count == 0 or grid.weights[cell] > 0) }
+    and every cell, count in counts { count >= 0 and (count == 0 or grid.shares[cell] > 0) }
 }
 
 spec fn lane_is(cells: [Lanes], lane: Int, counts: [Int]) -> Bool {
@@ -85,9 +87,37 @@ fn fill_lane(edit cells: [Lanes], lane: Int, counts: [Int]) {
 }
 
 // The best score so far in each of a batch's maps, and a sieve whose floor is above none of them.
-type Leaderboard { total: Tally, scores: List<F64>, sieve: Sieve }
+type Leaderboard { total: Total, scores: List<F64>, sieve: Sieve }
 
-fn best_scores(cells: [Lanes], size: Size, grid: Grid, windows: Windows) -> List<F64> {
+// A neighborhood's exact weight before each period, apart from the skipped ones. It only holds the
+// first `added` of the places, and catches up when a window needs it.
+type ExactWeights { skipped: Size, added: Size = 0, before: List<i128> }
+
+fn ExactWeights.clear(edit self) {
+  if @added > 0 { @before.fill(0) }
+  @added = 0
+}
+
+fn ExactWeights.weigh(edit self, places: [Int], start: Int, end: Int, grid: Grid) -> i128 {
+  for place in places[@added..] {
+    var so_far: i128 = 0
+    for at, weight in grid.weights.chunk(place, grid.period_count)[@skipped..] {
+      so_far += weight
+      @before[@skipped + at + 1] += so_far
+    }
+  }
+
+  @added = places.size
+  @before[end] - @before[start]
+}
+
+fn best_scores(
+  cells: [Lanes],
+  size: Size,
+  grid: Grid,
+  rough_weights: [Int],
+  windows: Windows,
+) -> List<F64> {
   // Every map that's searched has exactly the observed number of events.
   proved require every lane in 0..size { holds_a_map(cells, lane, grid) }
   proved require windows.fit(grid)
@@ -107,9 +137,11 @@ fn best_scores(cells: [Lanes], size: Size, grid: Grid, windows: Windows) -> List
   // What the neighborhood holds before each period, apart from the skipped ones.
   var events_before = List.filled(period_count + 1, [0.0; lane_count])
   var weight_before = List.filled(period_count + 1, 0)
+  var exact = ExactWeights { skipped, before: List.filled(period_count + 1, i128(0)) }
   for around in windows.around {
     events_before.fill([0.0; lane_count])
     weight_before.fill(0)
+    exact.clear()
 
     var added = 0
     for neighborhood in around.neighborhoods {
@@ -118,12 +150,14 @@ fn best_scores(cells: [Lanes], size: Size, grid: Grid, windows: Windows) -> List
           edit events_before[skipped + 1..],
           edit weight_before[skipped + 1..],
           cells.chunk(place, period_count)[skipped..],
-          grid.weights.chunk(place, period_count)[skipped..],
+          rough_weights.chunk(place, period_count)[skipped..],
         )
       }
 
       added = neighborhood.size
-      search_spans(edit board, events_before, weight_before, windows.spans)
+      search_spans(edit board, events_before, weight_before, windows.spans, (start, end) => {
+        exact.weigh(around.nearest[..added], start, end, grid)
+      })
     }
   }
 
@@ -154,13 +188,13 @@ simd fn search_spans(
   events_before: [Lanes],
   weight_before: [Int],
   spans: Spans,
+  exact_weight: fn(Int, Int) -> i128,
 ) {
   require weight_before.size == events_before.size
 
   for end in spans.first_end()..events_before.size {
     for start in spans.first_start(end)..=spans.last_start(end) {
-      weight = weight_before[end] - weight_before[start]
-      threshold = board.sieve.threshold(weight)
+      threshold = board.sieve.threshold(weight_before[end] - weight_before[start])
 
       var passed: u32 = 0
       for lane in 0..lane_count {
@@ -169,14 +203,14 @@ simd fn search_spans(
       }
 
       if passed != 0 {
-        board.offer(passed, events_before[start], events_before[end], weight)
+        board.offer(passed, events_before[start], events_before[end], exact_weight(start, end))
       }
     }
   }
 }
 
 // Scores one window in each map that has its bit set in `passed`.
-fn Leaderboard.offer(edit self, passed: u32, before_start: Lanes, before_end: Lanes, weight: Int) {
+fn Leaderboard.offer(edit self, passed: u32, before_start: Lanes, before_end: Lanes, weight: i128) {
   for lane, edit best in @scores {
     if (passed >> lane) & 1 == 0 { continue }
     events = (before_end[lane] - before_start[lane]).to_int() else panic("events are whole numbers")

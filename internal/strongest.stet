@@ -3,7 +3,7 @@
 part proofs/strongest
 
 import parallel
-import ./grid { Grid, Tally }
+import ./grid { Grid, Tally, Total }
 import ./score { score }
 import ./windows { Neighborhood, Spans, Windows }
 
@@ -185,7 +185,7 @@ fn best_of(leaders: [Candidate?]) -> Candidate? {
 }
 
 // What a neighborhood holds in all the periods before some period.
-data Running { events: Int = 0, weight: Int = 0, taken_cells: Int = 0 }
+data Running { events: Int = 0, weight: i128 = 0, taken_cells: Int = 0 }
 
 // The strongest window around one center that overlaps none of those taken.
 fn best_around(center: Size, grid: Grid, windows: Windows, taken: Taken) -> Candidate? {

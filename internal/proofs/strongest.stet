@@ -66,7 +66,7 @@ spec fn allows(spans: Spans, start: Int, end: Int) -> Bool {
 }
 
 // The span has a taken cell, or it scores no more than `top`.
-spec fn is_settled(top: F64, before: [Running], start: Int, end: Int, total: Tally) -> Bool {
+spec fn is_settled(top: F64, before: [Running], start: Int, end: Int, total: Total) -> Bool {
   0 <= start <= end < before.size
     and (before[end].taken_cells > before[start].taken_cells or every tally: Tally {
       if tally.events == before[end].events - before[start].events
@@ -82,7 +82,7 @@ spec fn are_settled(
   before: [Running],
   next_end: Int,
   spans: Spans,
-  total: Tally,
+  total: Total,
 ) -> Bool {
   every end in 0..next_end {
     every start in 0..end {
