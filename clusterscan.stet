@@ -24,6 +24,11 @@ import ./internal/windows { Windows, are_valid_limits }
 // Which neighborhoods and time spans may be clusters. Only `max_places` has no default.
 pub type Limits = windows.Limits
 
+// Which differences a scan takes as given, and so doesn't look for. Choose before you see the data.
+// - `:nothing` trusts the levels as they are.
+// - `:places` keeps each place's total, and only uses the ratios of the levels within each place.
+pub type AllowFor = grid.AllowFor
+
 // A whole number that's at least 1.
 pub type Positive = windows.Positive
 
@@ -43,7 +48,7 @@ pub data Cluster {
   // This period is part of the cluster too.
   last_period: Int,
   observed: Int,
-  // The cluster's share of all the events on the map, going by the expected levels.
+  // The sum of its cells' expected events.
   expected: F64,
   // The observed events less the expected ones.
   excess: F64,
@@ -76,6 +81,7 @@ pub fn scan(
   edit rng: Rng,
   simulations: Size = 999,
   max_clusters: Size = 10,
+  allow_for: AllowFor = :nothing,
 ) -> Report fails Problem {
   // Only bad input is refused.
   claim succeeds
@@ -163,7 +169,7 @@ pub fn scan(
       and every row in result.expected { row.size == counts[0].size }
   }
 
-  map = Grid.new(counts, expected)
+  map = Grid.new(counts, expected, allow_for)
   allowed = Windows.new(map.place_count, map.period_count, distance, limits)
   scores = simulated_scores(map, allowed, simulations, rng.next())
   candidates = strongest(map, allowed, max_clusters)

@@ -14,6 +14,7 @@ fn scan_world(world: World, seed: u64, simulations: Size) -> Report {
     edit rng,
     simulations,
     99,
+    world.allow_for,
   )
 }
 
@@ -88,7 +89,7 @@ test "a report has the model's expected events for each cell" (seed: u64) {
 test "ties go to fewer places, fewer periods, the lower center and then the earlier span" (
   seed: u64,
 ) {
-  // Where every cell expects the same, windows tie if they have as many cells and as many events.
+  // With equal levels, many windows tie by expecting as many events and having as many.
   var rng = random.new(seed)
   drawn = random_world(edit rng)
   world = World {
@@ -103,7 +104,7 @@ test "ties go to fewer places, fewer periods, the lower center and then the earl
     center = cluster.places[0]
     for rival_center in 0..world.counts.size {
       for rival in world.windows_around(rival_center) {
-        is_tied = rival.places.size * rival.length() == window.places.size * window.length()
+        is_tied = is_close(world.expected_in(rival), world.expected_in(window))
           and world.observed_in(rival) == cluster.observed
         if is_tied and not taken.any(other => rival.overlaps(other)) {
           expect (window.places.size, window.length(), center, window.first)
@@ -121,7 +122,7 @@ test "ties go to fewer places, fewer periods, the lower center and then the earl
 test "each simulated map gets the model's search, under all of the caller's limits" (seed: u64) {
   var rng = random.new(seed), twin = random.new(seed)
   world = random_world(edit rng)
-  map = Grid.new(world.counts, world.expected)
+  map = Grid.new(world.counts, world.expected, world.allow_for)
   streams = twin.next()
   for index, best in scan_world(world, seed, rng.between(1, 20)).simulated_scores {
     var stream = random.stream(streams, index)
@@ -147,7 +148,7 @@ test "every map that's as strong as a cluster counts against it, in any unit of 
     whole = sparse_world(edit rng)
     unit = (10.0 * rng.normal()).exp()
     scaled = World { ..whole, expected: whole.expected.map(row => row.map(level => level * unit)) }
-    map = Grid.new(scaled.counts, scaled.expected)
+    map = Grid.new(scaled.counts, scaled.expected, scaled.allow_for)
     rivals = List.filled_by(9, index => {
       var stream = random.stream(streams, index)
       whole.with_cells(redistribute(map, edit stream)).best_score([])
@@ -184,7 +185,7 @@ test "a simulated map gets exactly the best score that it would if it had been o
 ) {
   var rng = random.new(seed), twin = random.new(seed)
   world = if rng.chance(0.5) { random_world(edit rng) } else { extreme_world(edit rng) }
-  map = Grid.new(world.counts, world.expected)
+  map = Grid.new(world.counts, world.expected, world.allow_for)
   streams = twin.next()
   for index, best in scan_world(world, seed, rng.between(1, 18)).simulated_scores {
     var stream = random.stream(streams, index)
@@ -321,7 +322,15 @@ test "a scan takes one number from the generator, however much it simulates" (se
   var rng = random.new(seed), twin = random.new(seed)
   world = random_world(edit rng)
   _ = random_world(edit twin)
-  _ = scan(world.counts, world.expected, miles_apart, world.limits, edit rng, each(0, 1, 17))
+  _ = scan(
+    world.counts,
+    world.expected,
+    miles_apart,
+    world.limits,
+    edit rng,
+    each(0, 1, 17),
+    allow_for: world.allow_for,
+  )
   _ = twin.next()
   expect rng.next() == twin.next()
 }

@@ -3,7 +3,7 @@
 // distances.
 
 import random { Rng }
-import ./clusterscan { Limits, Report, scan }
+import ./clusterscan { AllowFor, Limits, Report, scan }
 
 pub fn scan_any_distances(
   counts: [List<Int>],
@@ -13,6 +13,7 @@ pub fn scan_any_distances(
   edit rng: Rng,
   simulations: Size,
   max_clusters: Size,
+  allow_for: AllowFor,
 ) -> Report {
   // No event is reported twice.
   claim if succeeds {
@@ -47,6 +48,7 @@ pub fn scan_any_distances(
     edit rng,
     simulations,
     max_clusters,
+    allow_for,
   )
 }
 

@@ -1,17 +1,18 @@
 // The caller's counts and expected levels, checked and laid out for the search.
-//
-// Expected levels become whole-number weights. Sums of those are exact in any order, so a window
-// has the same weight on the observed map as on a simulated one.
 
 part proofs/grid
 
 import ./problem { Cell, Problem }
+import ./weights { apportion, event_weight, to_shares }
 
 // Floats hold every whole number up to here.
 pub const max_events = 1 << 53
 
-// The shares add up to about 2^61 at most, which leaves room in an Int for rounding them up.
-const share_bits = 61
+// Which differences a scan takes as given, and so doesn't look for.
+pub table AllowFor | holds_places: Bool {
+  nothing          | false
+  places           | true
+}
 
 // The events and the weight in some set of cells.
 pub data Tally { events: Int, weight: i128 }
@@ -30,8 +31,10 @@ pub fn Total.rough(self, weight: i128) -> Int { Int(weight >> @spare_bits()) }
 pub type Grid {
   pub readonly place_count: Size,
   pub readonly period_count: Size,
+  pub readonly allow_for: AllowFor,
   pub readonly counts: List<Int>,
-  // The levels as whole numbers, by which simulated events are scattered.
+  // The levels as whole numbers, by which simulated events are scattered. Where a place keeps its
+  // total, its shares have a scale of their own.
   pub readonly shares: List<Int>,
   // These are in proportion to the cells' expected events.
   pub readonly weights: List<i128>,
@@ -92,7 +95,11 @@ spec fn is_valid_row(counts: [Int], levels: [F64]) -> Bool {
   }
 }
 
-pub fn Grid.new(counts: [List<Int>], expected: [List<F64>]) -> Grid {
+pub fn Grid.new(
+  counts: [List<Int>],
+  expected: [List<F64>],
+  allow_for: AllowFor = :nothing,
+) -> Grid {
   claim succeeds == are_valid_tables(counts, expected)
   claim if succeeds { result.total.events == counts.sum(row => row.sum()) }
   claim if succeeds { result.place_count == counts.size }
@@ -132,11 +139,31 @@ pub fn Grid.new(counts: [List<Int>], expected: [List<F64>]) -> Grid {
     }
   }
 
+  place_count = counts.size
+  (shares, weights, rate) = match allow_for {
+    :nothing => weigh_together(events, levels)
+    :places => weigh_by_place(flat_counts, levels, place_count, period_count)
+  }
+
+  total = Total { events, weight: weights.sum(), rate }
+  Grid { place_count, period_count, allow_for, counts: flat_counts, shares, weights, total }
+}
+
+// Each cell's share and weight, and the rate of events to weight.
+type Weighing = (List<Int>, List<i128>, Tally)
+
+fn weigh_together(events: Int, levels: [F64]) -> Weighing {
   shares = to_shares(levels)
-  weights = shares.map(share => i128(share))
-  weight = weights.sum()
-  total = Total { events, weight, rate: Tally { events, weight } }
-  Grid { place_count: counts.size, period_count, counts: flat_counts, shares, weights, total }
+  (shares, shares.map(share => i128(share)), Tally { events, weight: shares.sum() })
+}
+
+fn weigh_by_place(counts: [Int], levels: [F64], place_count: Size, period_count: Size) -> Weighing {
+  shares = List.filled_by(place_count, place => to_shares(levels.chunk(place, period_count)))
+  weights = List.filled_by(
+    place_count,
+    place => apportion(counts.chunk(place, period_count).sum(), shares[place]),
+  )
+  (shares.flatten(), weights.flatten(), Tally { events: 1, weight: event_weight })
 }
 
 fn check_cell(cell: Cell, count: Int, level: F64) {
@@ -145,20 +172,4 @@ fn check_cell(cell: Cell, count: Int, level: F64) {
 
   // Such a cell would have an infinite score, and no simulated map could put an event there.
   if count > 0 and level == 0.0 { fail Problem.unexpected_events(cell) }
-}
-
-// Scales by a power of two, which keeps the exact ratios of levels such as populations.
-fn to_shares(levels: [F64]) -> List<Int> {
-  claim result.size == levels.size
-  claim every cell, share in result { share >= 0 and (share > 0) == (levels[cell] > 0.0) }
-
-  // The levels are brought below 1 before they're added, since their own sum could overflow.
-  (_, largest_exponent) = (levels.max() else panic("a map has at least one cell")).frexp()
-  (_, sum_exponent) = levels.sum(level => level.ldexp(-largest_exponent)).frexp()
-  shift = share_bits - largest_exponent - sum_exponent
-
-  levels.map(level => {
-    share = level.ldexp(shift).ceil().to_int(0) else panic("a checked level scales to an Int")
-    if level > 0.0 { max(share, 1) } else { 0 }
-  })
 }

@@ -2,6 +2,7 @@
 // rules in README.md, and calls none of the package's code.
 
 import random { Rng }
+import ./grid { AllowFor }
 import ./windows { Limits }
 
 pub data World {
@@ -9,6 +10,7 @@ pub data World {
   expected: List<List<F64>>,
   distances: List<List<F64>>,
   limits: Limits,
+  allow_for: AllowFor = :nothing,
 }
 
 // The places are in numerical order, and `last` is included.
@@ -38,7 +40,13 @@ pub fn random_world(edit rng: Rng) -> World {
     ongoing_only: rng.chance(0.25),
   }
 
-  World { counts, expected, distances, limits }
+  World {
+    counts,
+    expected,
+    distances,
+    limits,
+    allow_for: AllowFor.all[rng.below(AllowFor.all.size)],
+  }
 }
 
 // The same world with other counts, which are listed place by place.
@@ -98,7 +106,10 @@ pub fn World.observed_in(self, window: Window) -> Int {
 }
 
 pub fn World.expected_at(self, place: Int, period: Int) -> F64 {
-  share(@events(), @expected[place][period], @expected.sum(row => row.sum()))
+  match @allow_for {
+    :nothing => share(@events(), @expected[place][period], @expected.sum(row => row.sum()))
+    :places => share(@counts[place].sum(), @expected[place][period], @expected[place].sum())
+  }
 }
 
 fn share(events: Int, part: F64, whole: F64) -> F64 {

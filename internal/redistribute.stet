@@ -4,16 +4,33 @@ import random { Rng }
 import ./binomial { binomial }
 import ./grid { Grid }
 
-// Returns a count for each of the grid's cells, as if each observed event had landed in a cell of
-// its own choosing, with chances in proportion to the shares.
+// Returns a count for each of the grid's cells. The map keeps the totals that the scan allows for.
 pub fn redistribute(grid: Grid, edit rng: Rng) -> List<Int> {
   claim result.sum() == grid.counts.sum()
   claim result.size == grid.counts.size
   claim every cell, count in result { count >= 0 and (count == 0 or grid.shares[cell] > 0) }
 
+  match grid.allow_for {
+    :nothing => scatter(grid.total.events, grid.shares, edit rng)
+    :places => scatter_by_place(grid, edit rng)
+  }
+}
+
+fn scatter_by_place(grid: Grid, edit rng: Rng) -> List<Int> {
+  List
+    .filled_by(grid.place_count, place => {
+      events = grid.counts.chunk(place, grid.period_count).sum()
+      scatter(events, grid.shares.chunk(place, grid.period_count), edit rng)
+    })
+    .flatten()
+}
+
+// Returns a count for each share, as if each event had landed in a cell of its own choosing, with
+// chances in proportion to the shares.
+fn scatter(events: Int, shares: [Int], edit rng: Rng) -> List<Int> {
   // Each cell in turn takes its share of the events that are left.
-  var counts = List<Int>(), events_left = grid.total.events, share_left = grid.shares.sum()
-  for share in grid.shares {
+  var counts = List<Int>(), events_left = events, share_left = shares.sum()
+  for share in shares {
     count = if share == 0 {
       0
     } else if share == share_left {

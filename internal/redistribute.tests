@@ -4,10 +4,21 @@ import ./model { random_world }
 test "a simulated map has the observed events, and none where none are expected" (seed: u64) {
   var rng = random.new(seed)
   world = random_world(edit rng)
-  counts = redistribute(Grid.new(world.counts, world.expected), edit rng)
+  counts = redistribute(Grid.new(world.counts, world.expected, world.allow_for), edit rng)
   expect counts.sum() == world.events()
   for cell, level in world.expected.flatten() {
     expect counts[cell] >= 0 and (level > 0.0 or counts[cell] == 0)
+  }
+}
+
+test "a simulated map has exactly the totals that are allowed for" (seed: u64) {
+  var rng = random.new(seed)
+  world = random_world(edit rng)
+  map = world.with_cells(
+    redistribute(Grid.new(world.counts, world.expected, world.allow_for), edit rng)
+  )
+  if world.allow_for is :places {
+    expect map.counts.map(row => row.sum()) == world.counts.map(row => row.sum())
   }
 }
 

@@ -33,7 +33,7 @@ fn simulated_map(grid: Grid, seed: u64, index: Int) -> List<Int> {
 test "each score is the model's best on that simulated map" (seed: u64) {
   var rng = random.new(seed)
   world = random_world(edit rng)
-  grid = Grid.new(world.counts, world.expected)
+  grid = Grid.new(world.counts, world.expected, world.allow_for)
   windows =
     Windows.new(grid.place_count, grid.period_count, (a, b) => world.distances[a][b], world.limits)
   for index, best in simulated_scores(grid, windows, rng.between(1, 20), seed) {

@@ -1,0 +1,92 @@
+// What a caller sees when a scan allows for places or periods that differ throughout.
+
+import clusterscan { AllowFor, Cluster, Limits, Report, scan }
+import random
+
+const mileposts = [0.0, 1.0, 3.0, 7.0]
+
+fn on_the_road(
+  allow_for: AllowFor,
+  counts: [List<Int>],
+  levels: [List<F64>],
+  limits: Limits = Limits { max_places: 1 },
+  simulations: Size = 0,
+) -> Report {
+  var rng = random.new(1)
+  scan(
+    counts,
+    levels,
+    (a, b) => (mileposts[a] - mileposts[b]).abs(),
+    limits,
+    edit rng,
+    simulations,
+    allow_for: allow_for,
+  )
+}
+
+fn summary(cluster: Cluster) -> Text {
+  window = "{cluster.places} in {cluster.first_period} to {cluster.last_period}"
+  "{window}: {cluster.observed} for {cluster.expected.to_fixed(2)}, score {cluster.score.to_fixed(4)}"
+}
+
+const many = 20_000
+
+// Whether a probability from many simulations is within four standard errors of the exact odds.
+fn has_odds(cluster: Cluster, odds: F64) -> Bool {
+  (cluster.probability - odds).abs() < 4.0 * (odds * (1.0 - odds) / F64(many)).sqrt()
+}
+
+fn are_close(table: [List<F64>], exact: [List<F64>]) -> Bool {
+  cells = exact.flatten()
+  table.map(row => row.size) == exact.map(row => row.size)
+    and every at, cell in table.flatten() { (cell - cells[at]).abs() <= 1e-15 * cells[at] }
+}
+
+test "a place that's bad throughout is a cluster, unless places are allowed for" {
+  counts: List<List<Int>> = [[30, 30, 30], [10, 10, 10], [5, 5, 5]]
+  levels = List.filled(3, List.filled(3, 1.0))
+  limits = Limits { max_places: 2 }
+  plain = on_the_road(:nothing, counts, levels, limits)
+  expect plain.expected == List.filled(3, List.filled(3, 15.0))
+  expect plain.clusters.map(summary) == ["[0] in 0 to 2: 90 for 45.00, score 31.1916"]
+
+  allowed = on_the_road(:places, counts, levels, limits)
+  expect allowed.expected == counts.map(row => row.map(count => F64(count)))
+  expect allowed.clusters.is_empty()
+}
+
+test "under places, only the ratios within each place matter" {
+  (first, second) = each(([1.0, 3.0], [1.0, 1.0]), ([1e-200, 3e-200], [1e200, 1e200]))
+  report = on_the_road(:places, [[4, 0], [1, 3]], [first, second], simulations: many)
+  expect are_close(report.expected, [[1.0, 3.0], [2.0, 2.0]])
+  expect report.clusters.map(summary)
+    == ["[0] in 0 to 0: 4 for 1.00, score 3.3067", "[1] in 1 to 1: 3 for 2.00, score 0.3048"]
+  expect has_odds(report.clusters[0], 1.0 / 256.0) and has_odds(report.clusters[1], 1481.0 / 2048.0)
+}
+
+test "under places, one period gives no clusters" {
+  expect on_the_road(:places, [[7], [1]], [[0.1], [0.3]], Limits { max_places: 2 }).clusters
+    .is_empty()
+}
+
+test "a place with no events expects none, and can still be part of a cluster" {
+  level = each(0.0, 5.0)
+  counts: List<List<Int>> = [[6, 0], [0, 0], [6, 0]]
+  report =
+    on_the_road(:places, counts, [[1.0, 1.0], [level, level], [1.0, 1.0]], Limits { max_places: 3 })
+  expect report.expected == [[3.0, 3.0], [0.0, 0.0], [3.0, 3.0]]
+  expect report.clusters.map(cluster => cluster.places) == [[0, 1, 2]]
+}
+
+test "a place with one event is measured as finely beside 2^53 others as by itself" {
+  counts: List<List<Int>> = [[(1 << 53) - 2, 0, 0], [0, 1, 0], [1, 0, 0]]
+  levels: List<List<F64>> = [[1.0, 0.0, 0.0], [0.1, 0.1, 0.1], [1e-300, 1.0, 1e-20]]
+  report = on_the_road(:places, counts, levels)
+  expect are_close(report.expected[1..2], [List.filled(3, 1.0 / 3.0)])
+
+  // A tiny level is rounded up, against its own place's total.
+  expect [0, 2].all(period => 1e-19 < report.expected[2][period] < 1e-18)
+  expect report.clusters.map(cluster => (cluster.places[0], cluster.first_period))
+    == [(2, 0), (1, 1)]
+  expect (report.clusters[1].score - (3.0.ln() - 2.0 / 3.0)).abs() < 1e-14
+}
