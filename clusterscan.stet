@@ -27,6 +27,7 @@ pub type Limits = windows.Limits
 // Which differences a scan takes as given, and so doesn't look for. Choose before you see the data.
 // - `:nothing` trusts the levels as they are.
 // - `:places` keeps each place's total, and only uses the ratios of the levels within each place.
+// - `:periods` does the same for each period.
 pub type AllowFor = grid.AllowFor
 
 // A whole number that's at least 1.

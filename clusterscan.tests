@@ -204,6 +204,37 @@ test "extreme counts and levels give finite numbers that add up" (seed: u64) {
   }
 }
 
+test "what a choice holds fixed is never listed, not even through rounding" (seed: u64) {
+  var rng = random.new(seed)
+  world = if rng.chance(0.5) { random_world(edit rng) } else { extreme_world(edit rng) }
+  (place_count, period_count) = (world.counts.size, world.counts[0].size)
+
+  // With only such spans to choose from, no stronger cluster can hide one.
+  whole_spans = Limits { max_places: place_count, min_periods: period_count }
+  if world.allow_for is :places {
+    expect scan_world(World { ..world, limits: whole_spans }, seed, 0).clusters.is_empty()
+  }
+
+  for cluster in scan_world(world, seed, 0).clusters {
+    if world.allow_for is :places { expect cluster.window().length() < period_count }
+    if world.allow_for is :periods { expect cluster.places.size < place_count }
+  }
+}
+
+test "a place or a period that's allowed for can have a unit of its own" (seed: u64) {
+  var rng = random.new(seed)
+  world = World { ..random_world(edit rng), allow_for: each(:places, :periods) }
+  exponents = List.filled_by(6, _ => rng.between(-1000, 1000))
+  var expected = world.expected
+  for place, edit row in expected {
+    for period, edit level in row {
+      level = level.ldexp(exponents[if world.allow_for is :places { place } else { period }])
+    }
+  }
+
+  expect scan_world(World { ..world, expected }, seed, 3) == scan_world(world, seed, 3)
+}
+
 // The best score and the chance of each way that three events can land on a map.
 fn every_outcome(world: World) -> List<(F64, F64)> {
   levels = world.expected.flatten()

@@ -2,6 +2,7 @@
 
 part proofs/grid
 
+import ./layout { column, join_columns }
 import ./problem { Cell, Problem }
 import ./weights { apportion, event_weight, to_shares }
 
@@ -9,10 +10,7 @@ import ./weights { apportion, event_weight, to_shares }
 pub const max_events = 1 << 53
 
 // Which differences a scan takes as given, and so doesn't look for.
-pub table AllowFor | holds_places: Bool {
-  nothing          | false
-  places           | true
-}
+pub type AllowFor = nothing | places | periods
 
 // The events and the weight in some set of cells.
 pub data Tally { events: Int, weight: i128 }
@@ -33,8 +31,8 @@ pub type Grid {
   pub readonly period_count: Size,
   pub readonly allow_for: AllowFor,
   pub readonly counts: List<Int>,
-  // The levels as whole numbers, by which simulated events are scattered. Where a place keeps its
-  // total, its shares have a scale of their own.
+  // The levels as whole numbers, by which simulated events are scattered. Where a place or a period
+  // keeps its total, its shares have a scale of their own.
   pub readonly shares: List<Int>,
   // These are in proportion to the cells' expected events.
   pub readonly weights: List<i128>,
@@ -143,6 +141,7 @@ pub fn Grid.new(
   (shares, weights, rate) = match allow_for {
     :nothing => weigh_together(events, levels)
     :places => weigh_by_place(flat_counts, levels, place_count, period_count)
+    :periods => weigh_by_period(flat_counts, levels, place_count, period_count)
   }
 
   total = Total { events, weight: weights.sum(), rate }
@@ -164,6 +163,27 @@ fn weigh_by_place(counts: [Int], levels: [F64], place_count: Size, period_count:
     place => apportion(counts.chunk(place, period_count).sum(), shares[place]),
   )
   (shares.flatten(), weights.flatten(), Tally { events: 1, weight: event_weight })
+}
+
+fn weigh_by_period(
+  counts: [Int],
+  levels: [F64],
+  place_count: Size,
+  period_count: Size,
+) -> Weighing {
+  shares = List.filled_by(period_count, period => {
+    to_shares(column(levels, period, place_count, period_count))
+  })
+
+  weights = List.filled_by(period_count, period => {
+    apportion(column(counts, period, place_count, period_count).sum(), shares[period])
+  })
+
+  (
+    join_columns(shares, place_count),
+    join_columns(weights, place_count),
+    Tally { events: 1, weight: event_weight },
+  )
 }
 
 fn check_cell(cell: Cell, count: Int, level: F64) {

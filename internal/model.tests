@@ -101,6 +101,8 @@ pub fn Window.overlaps(self, other: Window) -> Bool {
 
 pub fn World.events(self) -> Int { @counts.sum(row => row.sum()) }
 
+pub fn World.events_in_period(self, period: Int) -> Int { @counts.sum(row => row[period]) }
+
 pub fn World.observed_in(self, window: Window) -> Int {
   window.places.sum(place => @counts[place][window.first..window.last + 1].sum())
 }
@@ -109,6 +111,8 @@ pub fn World.expected_at(self, place: Int, period: Int) -> F64 {
   match @allow_for {
     :nothing => share(@events(), @expected[place][period], @expected.sum(row => row.sum()))
     :places => share(@counts[place].sum(), @expected[place][period], @expected[place].sum())
+    :periods =>
+      share(@events_in_period(period), @expected[place][period], @expected.sum(row => row[period]))
   }
 }
 

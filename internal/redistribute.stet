@@ -3,6 +3,7 @@
 import random { Rng }
 import ./binomial { binomial }
 import ./grid { Grid }
+import ./layout { column, join_columns }
 
 // Returns a count for each of the grid's cells. The map keeps the totals that the scan allows for.
 pub fn redistribute(grid: Grid, edit rng: Rng) -> List<Int> {
@@ -13,6 +14,7 @@ pub fn redistribute(grid: Grid, edit rng: Rng) -> List<Int> {
   match grid.allow_for {
     :nothing => scatter(grid.total.events, grid.shares, edit rng)
     :places => scatter_by_place(grid, edit rng)
+    :periods => scatter_by_period(grid, edit rng)
   }
 }
 
@@ -23,6 +25,15 @@ fn scatter_by_place(grid: Grid, edit rng: Rng) -> List<Int> {
       scatter(events, grid.shares.chunk(place, grid.period_count), edit rng)
     })
     .flatten()
+}
+
+fn scatter_by_period(grid: Grid, edit rng: Rng) -> List<Int> {
+  columns = List.filled_by(grid.period_count, period => {
+    events = column(grid.counts, period, grid.place_count, grid.period_count).sum()
+    scatter(events, column(grid.shares, period, grid.place_count, grid.period_count), edit rng)
+  })
+
+  join_columns(columns, grid.place_count)
 }
 
 // Returns a count for each share, as if each event had landed in a cell of its own choosing, with

@@ -20,6 +20,12 @@ test "a simulated map has exactly the totals that are allowed for" (seed: u64) {
   if world.allow_for is :places {
     expect map.counts.map(row => row.sum()) == world.counts.map(row => row.sum())
   }
+
+  if world.allow_for is :periods {
+    for period in 0..world.counts[0].size {
+      expect map.events_in_period(period) == world.events_in_period(period)
+    }
+  }
 }
 
 test "cells vary and covary as they do in a multinomial distribution" {

@@ -1,6 +1,6 @@
 // What a caller sees when a scan allows for places or periods that differ throughout.
 
-import clusterscan { AllowFor, Cluster, Limits, Report, scan }
+import clusterscan { AllowFor, Cell, Cluster, Limits, Report, scan }
 import random
 
 const mileposts = [0.0, 1.0, 3.0, 7.0]
@@ -89,4 +89,26 @@ test "a place with one event is measured as finely beside 2^53 others as by itse
   expect report.clusters.map(cluster => (cluster.places[0], cluster.first_period))
     == [(2, 0), (1, 1)]
   expect (report.clusters[1].score - (3.0.ln() - 2.0 / 3.0)).abs() < 1e-14
+}
+
+test "under periods, each period's events are shared by its own levels" {
+  (small, large) = each((1.0, 1.0), (1e-200, 1e200))
+  levels: List<List<F64>> = [[small, large, 0.0], [2.0 * small, 3.0 * large, 0.0]]
+  report = on_the_road(:periods, [[3, 2, 0], [0, 6, 0]], levels, simulations: many)
+  expect report.expected == [[1.0, 2.0, 0.0], [2.0, 6.0, 0.0]]
+  expect report.clusters.map(summary) == ["[0] in 0 to 0: 3 for 1.00, score 1.5107"]
+  expect has_odds(report.clusters[0], 3677.0 / 32768.0)
+}
+
+test "events where a given level is zero are still refused, by name" {
+  levels: List<List<F64>> = [[1.0, 1.0, 0.0], [2.0, 3.0, 0.0]]
+  expect on_the_road(
+    each(:places, :periods),
+    [[3, 2, 1], [0, 6, 0]],
+    levels,
+  ) fails :unexpected_events(Cell { place: 0, period: 2 })
+}
+
+test "under periods, one place gives no clusters" {
+  expect on_the_road(:periods, [[7, 1]], [[0.1, 0.3]]).clusters.is_empty()
 }
