@@ -14,7 +14,9 @@ part proofs/clusterscan
 
 import random { Rng }
 import ./internal/discs { are_distinct_places, are_valid_distances, is_disc }
-import ./internal/grid { Grid, are_valid_tables, events_in, rows_hold_the_tally }
+import ./internal/grid {
+  Grid, are_valid_counts, are_valid_tables, even_levels, events_in, rows_hold_the_tally,
+}
 import ./internal/problem
 import ./internal/score { excess_events, expected_events }
 import ./internal/simulated { simulated_scores }
@@ -28,6 +30,7 @@ pub type Limits = windows.Limits
 // - `:nothing` trusts the levels as they are.
 // - `:places` keeps each place's total, and only uses the ratios of the levels within each place.
 // - `:periods` does the same for each period.
+// - `:both` keeps the totals of both, and takes no levels.
 pub type AllowFor = grid.AllowFor
 
 // A whole number that's at least 1.
@@ -74,6 +77,8 @@ pub data Report {
 // The tables are indexed by place and then by period. Only the ratios of the expected levels
 // matter, so they can be forecasts, populations, miles of pipe or units sold. `distance` is given a
 // center and another place, and may return infinity to keep the two apart.
+//
+// Under `allow_for: :both` there are no levels, so pass `[]` for them.
 pub fn scan(
   counts: [List<Int>],
   expected: [List<F64>],
@@ -84,9 +89,15 @@ pub fn scan(
   max_clusters: Size = 10,
   allow_for: AllowFor = :nothing,
 ) -> Report fails Problem {
+  require allow_for != :both or expected.is_empty(), "a scan that allows for both takes no levels"
+
   // Only bad input is refused.
   claim succeeds
-    == (are_valid_tables(counts, expected)
+    == ((if allow_for is :both {
+      are_valid_counts(counts)
+    } else {
+      are_valid_tables(counts, expected)
+    })
       and are_valid_limits(limits, counts[0].size)
       and are_valid_distances(distance, counts.size))
 
@@ -170,7 +181,8 @@ pub fn scan(
       and every row in result.expected { row.size == counts[0].size }
   }
 
-  map = Grid.new(counts, expected, allow_for)
+  levels = if allow_for is :both { even_levels(counts) } else { expected }
+  map = Grid.new(counts, levels, allow_for)
   allowed = Windows.new(map.place_count, map.period_count, distance, limits)
   scores = simulated_scores(map, allowed, simulations, rng.next())
   candidates = strongest(map, allowed, max_clusters)

@@ -8,7 +8,7 @@ fn scan_world(world: World, seed: u64, simulations: Size) -> Report {
   var rng = random.new(seed)
   scan(
     world.counts,
-    world.expected,
+    world.levels(),
     (a, b) => world.distances[a][b],
     world.limits,
     edit rng,
@@ -211,13 +211,13 @@ test "what a choice holds fixed is never listed, not even through rounding" (see
 
   // With only such spans to choose from, no stronger cluster can hide one.
   whole_spans = Limits { max_places: place_count, min_periods: period_count }
-  if world.allow_for is :places {
+  if world.allow_for is :places | :both {
     expect scan_world(World { ..world, limits: whole_spans }, seed, 0).clusters.is_empty()
   }
 
   for cluster in scan_world(world, seed, 0).clusters {
-    if world.allow_for is :places { expect cluster.window().length() < period_count }
-    if world.allow_for is :periods { expect cluster.places.size < place_count }
+    if world.allow_for is :places | :both { expect cluster.window().length() < period_count }
+    if world.allow_for is :periods | :both { expect cluster.places.size < place_count }
   }
 }
 
@@ -355,7 +355,7 @@ test "a scan takes one number from the generator, however much it simulates" (se
   _ = random_world(edit twin)
   _ = scan(
     world.counts,
-    world.expected,
+    world.levels(),
     miles_apart,
     world.limits,
     edit rng,
@@ -403,7 +403,19 @@ test "a map with exactly the expected events has no clusters" (seed: u64) {
   var rng = random.new(seed)
   world = random_world(edit rng)
   expected = world.counts.map(row => row.map(count => F64(count)))
-  expect scan_world(World { ..world, expected }, seed, 1).clusters.is_empty()
+  allow_for: AllowFor = each(:nothing, :places, :periods)
+  expect scan_world(World { ..world, expected, allow_for }, seed, 1).clusters.is_empty()
+}
+
+test "under both, a map whose places all follow one pattern is just as expected" (seed: u64) {
+  var rng = random.new(seed)
+  world = random_world(edit rng)
+  pattern = world.counts[0].map(_ => rng.below(1 << rng.below(25)))
+  sizes = world.counts.map(_ => rng.below(1 << rng.below(25)))
+  counts = sizes.map(size => pattern.map(count => size * count))
+  report = scan_world(World { ..world, counts, allow_for: :both }, seed, 1)
+  expect report.clusters.is_empty()
+  expect report.expected == counts.map(row => row.map(count => F64(count)))
 }
 
 test "a cluster that only the rounding of levels makes has a probability of 1" (seed: u64) {
@@ -411,7 +423,8 @@ test "a cluster that only the rounding of levels makes has a probability of 1" (
   world = random_world(edit rng)
   unit = (10.0 * rng.normal()).exp()
   expected = world.counts.map(row => row.map(count => F64(count) * unit))
-  for cluster in scan_world(World { ..world, expected }, seed, 9).clusters {
+  allow_for: AllowFor = each(:nothing, :places, :periods)
+  for cluster in scan_world(World { ..world, expected, allow_for }, seed, 9).clusters {
     expect cluster.probability == 1.0 and cluster.excess < 1e-9 * cluster.expected
   }
 }
@@ -419,7 +432,10 @@ test "a cluster that only the rounding of levels makes has a probability of 1" (
 test "a map with no events has no clusters" {
   var rng = random.new(6)
   level = each(0.0, 1.0)
-  report = scan([[0, 0]], [[level, level]], miles_apart, Limits { max_places: 1 }, edit rng, 2)
+  allow_for = each(AllowFor.all)
+  levels: List<List<F64>> = if allow_for is :both { [] } else { [[level, level]] }
+  report =
+    scan([[0, 0]], levels, miles_apart, Limits { max_places: 1 }, edit rng, 2, allow_for: allow_for)
   expect report == Report { clusters: [], simulated_scores: [0.0, 0.0], expected: [[0.0, 0.0]] }
 }
 
@@ -428,10 +444,11 @@ fn refusal(world: World) -> Text? {
   var rng = random.new(7), twin = random.new(7)
   _ = scan(
     world.counts,
-    world.expected,
+    world.levels(),
     (a, b) => world.distances[a][b],
     world.limits,
     edit rng,
+    allow_for: world.allow_for,
   ) catch e {
     expect rng.next() == twin.next()
     return "{e}"
@@ -446,6 +463,7 @@ test "a refusal says what's wrong and where, and takes no random number" {
     expected: [[1.0, 1.0], [1.0, 1.0]],
     distances: [[F64.nan(), 1.0], [1.0, -1.0]],
     limits: Limits { max_places: 2 },
+    allow_for: each(AllowFor.all),
   }
 
   // A place's distance to itself is never asked for.
@@ -453,14 +471,19 @@ test "a refusal says what's wrong and where, and takes no random number" {
 
   expect refusal(World { ..good, counts: [], expected: [] })
     == "a map needs at least one place and one period"
-  expect refusal(World { ..good, expected: [[1.0, 1.0], [1.0]] })
+  expect refusal(World { ..good, counts: [[0, 2], [1]] })
     == "the counts and expected levels must all cover the same places and periods"
   expect refusal(World { ..good, counts: [[0, 2], [-1, 0]] })
     == "the count at place 1, period 0 is negative"
-  expect refusal(World { ..good, expected: [[1.0, 1.0], [-1.0, 1.0]] })
-    == "the expected level at place 1, period 0 is negative or isn't finite"
-  expect refusal(World { ..good, expected: [[1.0, 0.0], [1.0, 1.0]] })
-    == "there are events at place 0, period 1, where the expected level is zero"
+  if good.allow_for is not :both {
+    expect refusal(World { ..good, expected: [[1.0, 1.0], [1.0]] })
+      == "the counts and expected levels must all cover the same places and periods"
+    expect refusal(World { ..good, expected: [[1.0, 1.0], [-1.0, 1.0]] })
+      == "the expected level at place 1, period 0 is negative or isn't finite"
+    expect refusal(World { ..good, expected: [[1.0, 0.0], [1.0, 1.0]] })
+      == "there are events at place 0, period 1, where the expected level is zero"
+  }
+
   expect refusal(World { ..good, counts: [[0, 1 << 53], [1, 0]] })
     == "the counts add up to more than 2^53"
   expect refusal(World { ..good, distances: [[0.0, 1.0], [-1.0, 0.0]] })

@@ -2,7 +2,7 @@
 
 part proofs/grid
 
-import ./layout { column, join_columns }
+import ./layout { column, join_columns, period_totals, place_totals }
 import ./problem { Cell, Problem }
 import ./weights { apportion, event_weight, to_shares }
 
@@ -10,7 +10,7 @@ import ./weights { apportion, event_weight, to_shares }
 pub const max_events = 1 << 53
 
 // Which differences a scan takes as given, and so doesn't look for.
-pub type AllowFor = nothing | places | periods
+pub type AllowFor = nothing | places | periods | both
 
 // The events and the weight in some set of cells.
 pub data Tally { events: Int, weight: i128 }
@@ -32,7 +32,7 @@ pub type Grid {
   pub readonly allow_for: AllowFor,
   pub readonly counts: List<Int>,
   // The levels as whole numbers, by which simulated events are scattered. Where a place or a period
-  // keeps its total, its shares have a scale of their own.
+  // keeps its total, its shares have a scale of their own. Under `:both`, they're all 1.
   pub readonly shares: List<Int>,
   // These are in proportion to the cells' expected events.
   pub readonly weights: List<i128>,
@@ -85,6 +85,23 @@ pub spec fn are_valid_tables(counts: [List<Int>], expected: [List<F64>]) -> Bool
       row.size == counts[0].size and is_valid_row(row, expected[place])
     })
     and counts.sum(row => row.sum()) <= 1 << 53
+}
+
+// What's asked of the counts when there are no levels.
+pub spec fn are_valid_counts(counts: [List<Int>]) -> Bool {
+  counts.size > 0
+    and counts[0].size > 0
+    and (every row in counts {
+      row.size == counts[0].size and every count in row { count >= 0 }
+    })
+    and counts.sum(row => row.sum()) <= 1 << 53
+}
+
+// Stands in for the levels under `:both`, so that the counts get the same checks.
+pub fn even_levels(counts: [List<Int>]) -> List<List<F64>> {
+  claim are_valid_tables(counts, result) == are_valid_counts(counts)
+
+  counts.map(row => List.filled(row.size, 1.0))
 }
 
 spec fn is_valid_row(counts: [Int], levels: [F64]) -> Bool {
@@ -142,6 +159,7 @@ pub fn Grid.new(
     :nothing => weigh_together(events, levels)
     :places => weigh_by_place(flat_counts, levels, place_count, period_count)
     :periods => weigh_by_period(flat_counts, levels, place_count, period_count)
+    :both => weigh_by_totals(flat_counts, place_count, period_count)
   }
 
   total = Total { events, weight: weights.sum(), rate }
@@ -184,6 +202,14 @@ fn weigh_by_period(
     join_columns(weights, place_count),
     Tally { events: 1, weight: event_weight },
   )
+}
+
+fn weigh_by_totals(counts: [Int], place_count: Size, period_count: Size) -> Weighing {
+  in_periods = period_totals(counts, place_count, period_count)
+  weights = place_totals(counts, place_count, period_count)
+    .map(in_place => { in_periods.map(in_period => i128(in_place) * in_period) })
+
+  (List.filled(counts.size, 1), weights.flatten(), Tally { events: 1, weight: counts.sum() })
 }
 
 fn check_cell(cell: Cell, count: Int, level: F64) {

@@ -49,6 +49,11 @@ pub fn random_world(edit rng: Rng) -> World {
   }
 }
 
+// What the caller passes for the levels.
+pub fn World.levels(self) -> List<List<F64>> {
+  if @allow_for is :both { [] } else { @expected }
+}
+
 // The same world with other counts, which are listed place by place.
 pub fn World.with_cells(self, cells: [Int]) -> World {
   counts = List.filled_by(@counts.size, place => copy cells.chunk(place, @counts[0].size))
@@ -113,6 +118,7 @@ pub fn World.expected_at(self, place: Int, period: Int) -> F64 {
     :places => share(@counts[place].sum(), @expected[place][period], @expected[place].sum())
     :periods =>
       share(@events_in_period(period), @expected[place][period], @expected.sum(row => row[period]))
+    :both => share(@counts[place].sum(), F64(@events_in_period(period)), F64(@events()))
   }
 }
 

@@ -3,7 +3,8 @@
 import random { Rng }
 import ./binomial { binomial }
 import ./grid { Grid }
-import ./layout { column, join_columns }
+import ./hypergeometric { hypergeometric }
+import ./layout { column, join_columns, period_totals, place_totals }
 
 // Returns a count for each of the grid's cells. The map keeps the totals that the scan allows for.
 pub fn redistribute(grid: Grid, edit rng: Rng) -> List<Int> {
@@ -15,6 +16,7 @@ pub fn redistribute(grid: Grid, edit rng: Rng) -> List<Int> {
     :nothing => scatter(grid.total.events, grid.shares, edit rng)
     :places => scatter_by_place(grid, edit rng)
     :periods => scatter_by_period(grid, edit rng)
+    :both => shuffle_periods(grid, edit rng)
   }
 }
 
@@ -34,6 +36,32 @@ fn scatter_by_period(grid: Grid, edit rng: Rng) -> List<Int> {
   })
 
   join_columns(columns, grid.place_count)
+}
+
+// Think of a deck with a card for each event, which names its period. Each place is dealt as many
+// cards as it has events.
+fn shuffle_periods(grid: Grid, edit rng: Rng) -> List<Int> {
+  var deck = period_totals(grid.counts, grid.place_count, grid.period_count)
+  var hands = List<List<Int>>()
+  for events in place_totals(grid.counts, grid.place_count, grid.period_count) {
+    hands.push(deal(events, edit deck, edit rng))
+  }
+
+  hands.flatten()
+}
+
+// Takes cards at random. The deck and the result both say how many there are for each period.
+fn deal(events: Int, edit deck: [Int], edit rng: Rng) -> List<Int> {
+  var hand = List<Int>(), events_left = events, cards_left = deck.sum()
+  for edit cards in deck {
+    count = hypergeometric(events_left, cards, cards_left, edit rng)
+    hand.push(count)
+    events_left -= count
+    cards_left -= cards
+    cards -= count
+  }
+
+  hand
 }
 
 // Returns a count for each share, as if each event had landed in a cell of its own choosing, with

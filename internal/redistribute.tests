@@ -7,7 +7,7 @@ test "a simulated map has the observed events, and none where none are expected"
   counts = redistribute(Grid.new(world.counts, world.expected, world.allow_for), edit rng)
   expect counts.sum() == world.events()
   for cell, level in world.expected.flatten() {
-    expect counts[cell] >= 0 and (level > 0.0 or counts[cell] == 0)
+    expect counts[cell] >= 0 and (level > 0.0 or counts[cell] == 0 or world.allow_for is :both)
   }
 }
 
@@ -17,11 +17,11 @@ test "a simulated map has exactly the totals that are allowed for" (seed: u64) {
   map = world.with_cells(
     redistribute(Grid.new(world.counts, world.expected, world.allow_for), edit rng)
   )
-  if world.allow_for is :places {
+  if world.allow_for is :places | :both {
     expect map.counts.map(row => row.sum()) == world.counts.map(row => row.sum())
   }
 
-  if world.allow_for is :periods {
+  if world.allow_for is :periods | :both {
     for period in 0..world.counts[0].size {
       expect map.events_in_period(period) == world.events_in_period(period)
     }
@@ -61,4 +61,33 @@ test "a cell with a tiny level gets its share, before or after one that has near
   // That's four standard errors, and one step of the weights.
   share = level.ldexp(53)
   expect (mean - share).abs() < 0.04 * share.sqrt() + 1.0 / 128.0
+}
+
+test "under both, each map comes up as often as it does over all shuffles of the periods" {
+  grid = Grid.new(
+    [[2, 0, 1], [0, 0, 0], [0, 1, 0], [1, 1, 0]],
+    List.filled(4, List.filled(3, 1.0)),
+    :both,
+  )
+  places = [0, 0, 0, 2, 3, 3]
+  var shuffles = Map<List<Int>, Int>()
+  for way in 0..720 {
+    var periods: List<Int> = [0, 0, 0, 1, 1, 2], cells = List.filled(12, 0), choices = way
+    for place in places {
+      at = choices % periods.size
+      choices /= periods.size
+      cells[3 * place + periods.remove(at)] += 1
+    }
+
+    shuffles.increment(cells)
+  }
+
+  var rng = random.new(5), seen = Map<List<Int>, Int>()
+  for _ in 0..36_000 { seen.increment(redistribute(grid, edit rng)) }
+
+  expect seen.size == shuffles.size
+  for cells, ways in shuffles {
+    // That's four standard errors.
+    expect F64(seen[cells] - 50 * ways).abs() < 4.0 * F64(50 * ways).sqrt()
+  }
 }

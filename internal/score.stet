@@ -7,6 +7,15 @@ pub fn expected_events(weight: i128, total: Total) -> F64 {
   // A map with no events may have no weight at all.
   if weight == 0 { return 0.0 }
 
+  // Where the rate is one event's weight, a whole number of events can be given exactly.
+  if total.rate.events == 1 {
+    return to_float(weight / total.rate.weight) + at_the_rate(weight % total.rate.weight, total)
+  }
+
+  at_the_rate(weight, total)
+}
+
+fn at_the_rate(weight: i128, total: Total) -> F64 {
   F64(total.rate.events) * to_float(weight) / to_float(total.rate.weight)
 }
 
@@ -41,7 +50,7 @@ fn deviance(part: Tally, total: Total, excess: F64) -> F64 {
   if part.events == 0 { return -excess }
 
   events = F64(part.events)
-  expected = expected_events(part.weight, total)
+  expected = at_the_rate(part.weight, total)
   gap = excess / (events + expected)
   if gap.abs() >= 0.1 { return events * (events / expected).ln() - excess }
 

@@ -50,9 +50,13 @@ test "a place that's bad throughout is a cluster, unless places are allowed for"
   expect plain.expected == List.filled(3, List.filled(3, 15.0))
   expect plain.clusters.map(summary) == ["[0] in 0 to 2: 90 for 45.00, score 31.1916"]
 
-  allowed = on_the_road(:places, counts, levels, limits)
-  expect allowed.expected == counts.map(row => row.map(count => F64(count)))
-  expect allowed.clusters.is_empty()
+  for allowed in [
+    on_the_road(:places, counts, levels, limits),
+    on_the_road(:both, counts, [], limits),
+  ] {
+    expect allowed.expected == counts.map(row => row.map(count => F64(count)))
+    expect allowed.clusters.is_empty()
+  }
 }
 
 test "under places, only the ratios within each place matter" {
@@ -111,4 +115,34 @@ test "events where a given level is zero are still refused, by name" {
 
 test "under periods, one place gives no clusters" {
   expect on_the_road(:periods, [[7, 1]], [[0.1, 0.3]]).clusters.is_empty()
+}
+
+test "under both, a cell expects its place's total times its period's, over all the events" {
+  report = on_the_road(:both, [[4, 1], [0, 5]], [], simulations: many)
+  expect report.expected == [[2.0, 3.0], [2.0, 3.0]]
+  expect report.clusters.map(summary)
+    == ["[0] in 0 to 0: 4 for 2.00, score 1.0465", "[1] in 1 to 1: 5 for 3.00, score 0.8718"]
+  expect report.clusters.all(cluster => has_odds(cluster, 1.0 / 21.0))
+}
+
+test "under both, an ongoing cluster is found beside a place with no events" {
+  counts: List<List<Int>> = [[2, 2, 9], [1, 1, 7], [10, 12, 6], [0, 0, 0]]
+  report = on_the_road(:both, counts, [], Limits { max_places: 2, ongoing_only: true })
+  expect report.expected
+    == [[3.38, 3.9, 5.72], [2.34, 2.7, 3.96], [7.28, 8.4, 12.32], [0.0, 0.0, 0.0]]
+  expect report.clusters.map(summary) == ["[0, 1] in 2 to 2: 16 for 9.68, score 2.2439"]
+}
+
+test "under both, one place or one period gives no clusters" {
+  expect on_the_road(:both, [[7], [1]], [], Limits { max_places: 2 }).clusters.is_empty()
+  expect on_the_road(:both, [[7, 1]], []).clusters.is_empty()
+}
+
+test "under both, trillions of events are shuffled" {
+  trillion = 1_000_000_000_000
+  report = on_the_road(:both, [[4 * trillion, trillion], [0, 5 * trillion]], [], simulations: 999)
+  expect report.clusters.map(
+    found => (found.places[0], found.first_period, found.expected, found.probability)
+  ) == [(0, 0, 2e12, 0.001), (1, 1, 3e12, 0.001)]
+  expect report.clusters.map(found => (found.score / 1e12).to_fixed(4)) == ["1.0465", "0.8718"]
 }
