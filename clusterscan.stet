@@ -181,8 +181,12 @@ pub fn scan(
       and every row in result.expected { row.size == counts[0].size }
   }
 
-  levels = if allow_for is :both { even_levels(counts) } else { expected }
-  map = Grid.new(counts, levels, allow_for)
+  map = if allow_for is :both {
+    Grid.new(counts, even_levels(counts), allow_for)
+  } else {
+    Grid.new(counts, expected, allow_for)
+  }
+
   allowed = Windows.new(map.place_count, map.period_count, distance, limits)
   scores = simulated_scores(map, allowed, simulations, rng.next())
   candidates = strongest(map, allowed, max_clusters)

@@ -29,6 +29,8 @@ fn to_float(weight: i128) -> F64 {
   if Int.of(weight) is some(small) { F64(small) } else { F64(weight) }
 }
 
+pub fn has_excess(window: Tally, total: Total) -> Bool { scaled_excess(window, total) > 0 }
+
 // The excess times the rate's weight, which is a whole number.
 fn scaled_excess(window: Tally, total: Total) -> i128 {
   window.events * total.rate.weight - total.rate.events * window.weight
@@ -37,7 +39,7 @@ fn scaled_excess(window: Tally, total: Total) -> i128 {
 // The log of how much likelier the map is with a higher rate inside the window than with one rate
 // everywhere. It's 0 for a window that has no more events than expected.
 pub fn score(window: Tally, total: Total) -> F64 {
-  if scaled_excess(window, total) <= 0 { return 0.0 }
+  if not has_excess(window, total) { return 0.0 }
 
   outside = Tally { events: total.events - window.events, weight: total.weight - window.weight }
   excess = excess_events(window, total)

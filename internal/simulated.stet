@@ -8,7 +8,7 @@ import parallel
 import random
 import ./grid { Grid, Tally, Total }
 import ./redistribute { redistribute }
-import ./score { score }
+import ./score { has_excess, score }
 import ./sieve { Sieve }
 import ./windows { Spans, Windows }
 
@@ -211,12 +211,19 @@ simd fn search_spans(
 
 // Scores one window in each map that has its bit set in `passed`.
 fn Leaderboard.offer(edit self, passed: u32, before_start: Lanes, before_end: Lanes, weight: i128) {
+  // Where the totals leave no window any excess, the floor stays at 0 and they all get this far.
+  var most = 0.0
+  for lane in 0..lane_count { most = max(most, before_end[lane] - before_start[lane]) }
+  if not has_excess(Tally { events: whole_events(most), weight }, @total) { return }
+
   for lane, edit best in @scores {
     if (passed >> lane) & 1 == 0 { continue }
-    events = (before_end[lane] - before_start[lane]).to_int() else panic("events are whole numbers")
+    events = whole_events(before_end[lane] - before_start[lane])
     best = max(best, score(Tally { events, weight }, @total))
   }
 
   floor = @scores.min() else panic("a batch has at least one map")
   if floor > @sieve.floor * sieve_growth { @sieve = Sieve.new(floor, @total) }
 }
+
+fn whole_events(events: F64) -> Int { events.to_int() else panic("events are whole numbers") }

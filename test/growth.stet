@@ -1,6 +1,6 @@
 // Checks that a scan's time grows no faster than README.md says.
 
-import clusterscan { Limits }
+import clusterscan { AllowFor, Limits }
 import cores
 import random
 import tasks
@@ -11,20 +11,31 @@ data Job {
   limits: Limits = Limits { max_places: 10, max_periods: 4 },
   simulations: Size = 0,
   max_clusters: Size = 1,
+  allow_for: AllowFor = :nothing,
+  // Each count is from 10 to 30 times this.
+  events: Int = 1,
 }
 
 fn run(job: Job) {
   var rng = random.new(1)
   spots = List.filled_by(job.places, _ => (rng.float(), rng.float()))
-  counts = List.filled_by(job.places, _ => List.filled_by(job.periods, _ => rng.between(10, 30)))
+  counts = List.filled_by(
+    job.places,
+    _ => List.filled_by(job.periods, _ => job.events * rng.between(10, 30)),
+  )
   report = clusterscan.scan(
     counts,
-    List.filled(job.places, List.filled(job.periods, 1.0)),
+    if job.allow_for is :both {
+      []
+    } else {
+      List.filled(job.places, List.filled(job.periods, 1.0))
+    },
     (a, b) => (spots[a].0 - spots[b].0).hypot(spots[a].1 - spots[b].1),
     job.limits,
     edit rng,
     job.simulations,
     job.max_clusters,
+    job.allow_for,
   )
 
   if report.clusters.size < job.max_clusters { panic("the map has too few clusters for the job") }
@@ -61,4 +72,25 @@ fn main() {
 
   longer = Limits { ..base.limits, max_periods: 40 }
   expect_growth("max_periods", base, Job { ..base, limits: longer }, 10)
+
+  // What a scan allows for should hardly matter, and nor should having nearly 2^53 events.
+  plain = Job { places: 200, simulations: 256 }
+  one_period = Job {
+    periods: 1,
+    limits: Limits { max_places: 500 },
+    simulations: 512,
+    max_clusters: 0,
+  }
+
+  for allow_for in [AllowFor.places, :periods, :both] {
+    allowing = Job { ..plain, allow_for }
+    expect_growth("allowing for {allow_for}", plain, allowing, 2)
+    expect_growth(
+      "events under {allow_for}",
+      allowing,
+      Job { ..allowing, events: 100_000_000_000 },
+      2,
+    )
+    expect_growth("one period under {allow_for}", one_period, Job { ..one_period, allow_for }, 2)
+  }
 }
