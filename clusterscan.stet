@@ -148,11 +148,13 @@ pub fn scan(
     every i in 1..result.clusters.size { result.clusters[i - 1].score >= result.clusters[i].score }
   }
 
-  // The simulated maps have the caller's number of events, and get the observed map's windows.
+  // The simulated maps have the caller's totals and choice, and get the observed map's windows.
   claim if succeeds {
     any simulated_scores(grid, searched, _, _) returned best {
       identical(best, result.simulated_scores)
         and grid.counts.sum() == counts.sum(row => row.sum())
+        and grid.has_rows(counts)
+        and grid.allow_for == allow_for
         and identical(searched.spans.limits, limits)
         and any strongest(observed_grid, observed_windows, _) returned _ {
           identical(observed_grid, grid) and identical(observed_windows, searched)

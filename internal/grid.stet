@@ -2,9 +2,11 @@
 
 part proofs/grid
 
-import ./layout { column, join_columns, period_totals, place_totals }
 import ./problem { Cell, Problem }
-import ./weights { apportion, event_weight, to_shares }
+import ./weighing {
+  Weighing, are_checked, are_placed, balances_periods, balances_places, weigh_by_period,
+  weigh_by_place, weigh_by_totals, weigh_together,
+}
 
 // Floats hold every whole number up to here.
 pub const max_events = 1 << 53
@@ -43,6 +45,18 @@ pub type Grid {
   claim @total.events == @counts.sum() and @total.weight == @weights.sum()
   claim @total.events <= max_events
   claim @total.events == 0 or (@total.events > 0 and @total.weight > 0)
+  claim are_placed(@counts, @shares)
+  claim if @allow_for is :both {
+    every share in @shares { share == 1 }
+  }
+
+  // What's allowed for expects exactly the events that it has.
+  claim if @allow_for is :places | :both {
+    balances_places(@counts, @weights, @total.rate, @place_count, @period_count)
+  }
+  claim if @allow_for is :periods | :both {
+    balances_periods(@counts, @weights, @total.rate, @place_count, @period_count)
+  }
 
 // What a place holds in the periods `start..end`, where the cells are the grid's counts or weights.
 pub spec fn Grid.span_sum(self, cells: [Int], place: Int, start: Int, end: Int) -> Int {
@@ -119,7 +133,7 @@ pub fn Grid.new(
   claim if succeeds { result.total.events == counts.sum(row => row.sum()) }
   claim if succeeds { result.place_count == counts.size }
   claim if succeeds { counts.size > 0 and result.period_count == counts[0].size }
-  claim if succeeds { result.has_rows(counts) }
+  claim if succeeds { result.has_rows(counts) and result.allow_for == allow_for }
 
   period_count = counts.first()?.size else 0
   if expected.size != counts.size
@@ -135,11 +149,12 @@ pub fn Grid.new(
     invariant events == flat_counts.sum() and events == counts[..place].sum(done => done.sum())
     invariant levels.size == flat_counts.size and events <= max_events
     invariant flat_counts.size == place * period_count
+    invariant are_checked(flat_counts, levels)
 
     for period, count in row {
       invariant is_valid_row(row[..period], expected[place][..period])
       invariant events == flat_counts.sum()
-      invariant events == 0 or (events > 0 and levels.any(level => level > 0.0))
+      invariant are_checked(flat_counts, levels)
 
       level = expected[place][period]
       check_cell(Cell { place, period }, count, level)
@@ -155,61 +170,16 @@ pub fn Grid.new(
   }
 
   place_count = counts.size
-  (shares, weights, rate) = match allow_for {
-    :nothing => weigh_together(events, levels)
+  weighing = match allow_for {
+    :nothing => weigh_together(flat_counts, levels)
     :places => weigh_by_place(flat_counts, levels, place_count, period_count)
     :periods => weigh_by_period(flat_counts, levels, place_count, period_count)
     :both => weigh_by_totals(flat_counts, place_count, period_count)
   }
 
+  Weighing { shares, weights, rate } = take weighing
   total = Total { events, weight: weights.sum(), rate }
   Grid { place_count, period_count, allow_for, counts: flat_counts, shares, weights, total }
-}
-
-// Each cell's share and weight, and the rate of events to weight.
-type Weighing = (List<Int>, List<i128>, Tally)
-
-fn weigh_together(events: Int, levels: [F64]) -> Weighing {
-  shares = to_shares(levels)
-  (shares, shares.map(share => i128(share)), Tally { events, weight: shares.sum() })
-}
-
-fn weigh_by_place(counts: [Int], levels: [F64], place_count: Size, period_count: Size) -> Weighing {
-  shares = List.filled_by(place_count, place => to_shares(levels.chunk(place, period_count)))
-  weights = List.filled_by(
-    place_count,
-    place => apportion(counts.chunk(place, period_count).sum(), shares[place]),
-  )
-  (shares.flatten(), weights.flatten(), Tally { events: 1, weight: event_weight })
-}
-
-fn weigh_by_period(
-  counts: [Int],
-  levels: [F64],
-  place_count: Size,
-  period_count: Size,
-) -> Weighing {
-  shares = List.filled_by(period_count, period => {
-    to_shares(column(levels, period, place_count, period_count))
-  })
-
-  weights = List.filled_by(period_count, period => {
-    apportion(column(counts, period, place_count, period_count).sum(), shares[period])
-  })
-
-  (
-    join_columns(shares, place_count),
-    join_columns(weights, place_count),
-    Tally { events: 1, weight: event_weight },
-  )
-}
-
-fn weigh_by_totals(counts: [Int], place_count: Size, period_count: Size) -> Weighing {
-  in_periods = period_totals(counts, place_count, period_count)
-  weights = place_totals(counts, place_count, period_count)
-    .map(in_place => { in_periods.map(in_period => i128(in_place) * in_period) })
-
-  (List.filled(counts.size, 1), weights.flatten(), Tally { events: 1, weight: counts.sum() })
 }
 
 fn check_cell(cell: Cell, count: Int, level: F64) {

@@ -1,22 +1,68 @@
 // A map's cells are listed place by place. These go between that list and its places or periods.
 
+part proofs/layout
+
 // One period's cells, for each place in turn.
 pub fn column<T: Copy>(cells: [T], period: Size, place_count: Size, period_count: Size) -> List<T> {
+  claim result.size == place_count
+  claim every place, item in result { identical(item, cells[place * period_count + period]) }
+
   List.filled_by(place_count, place => cells[place * period_count + period])
+}
+
+// Lists the cells place by place, given each place's row.
+pub fn join_rows<T: Copy>(rows: [List<T>], period_count: Size) -> List<T> {
+  require rows.all(row => row.size == period_count)
+  claim result.size == rows.size * period_count
+  claim every place, row in rows {
+    identical(result[place * period_count..(place + 1) * period_count], row[..])
+  }
+
+  var cells = List<T>()
+  for place, row in rows {
+    invariant cells.size == place * period_count
+    invariant every done in 0..place {
+      identical(cells[done * period_count..(done + 1) * period_count], rows[done][..])
+    }
+
+    cells.extend(row)
+  }
+
+  cells
 }
 
 // Lists the cells place by place, given each period's column.
 pub fn join_columns<T: Copy>(columns: [List<T>], place_count: Size) -> List<T> {
-  List.filled_by(
-    place_count * columns.size,
-    cell => columns[cell % columns.size][cell / columns.size],
-  )
+  require columns.all(items => items.size == place_count)
+  claim result.size == place_count * columns.size
+  claim every period, items in columns {
+    every place, item in items { identical(result[place * columns.size + period], item) }
+  } by {
+    index_splits(place, period, columns.size)
+  }
+
+  width = columns.size
+  List.filled_by(place_count * width, cell => columns[cell % width][cell / width])
 }
 
 pub fn place_totals(cells: [Int], place_count: Size, period_count: Size) -> List<Int> {
+  require cells.size == place_count * period_count
+  claim result.size == place_count
+  claim every place, total in result { total == row_of(cells, place, period_count).sum() }
+
   List.filled_by(place_count, place => cells.chunk(place, period_count).sum())
 }
 
 pub fn period_totals(cells: [Int], place_count: Size, period_count: Size) -> List<Int> {
-  List.filled_by(period_count, period => column(cells, period, place_count, period_count).sum())
+  require cells.size == place_count * period_count
+  claim result.size == period_count
+  claim every period, total in result {
+    total == column_of(cells, period, place_count, period_count).sum()
+  }
+
+  List.filled_by(period_count, period => {
+    items = column(cells, period, place_count, period_count)
+    prove items == column_of(cells, period, place_count, period_count)
+    items.sum()
+  })
 }

@@ -7,7 +7,7 @@
 import parallel
 import random
 import ./grid { Grid, Tally, Total }
-import ./redistribute { redistribute }
+import ./redistribute { keeps_totals, redistribute }
 import ./score { has_excess, score }
 import ./sieve { Sieve }
 import ./windows { Spans, Windows }
@@ -38,7 +38,7 @@ pub fn simulated_scores(grid: Grid, windows: Windows, map_count: Size, seed: u64
   List.filled_by(map_count, index => batches[index / lane_count][index % lane_count])
 }
 
-// Whether a lane holds a whole map, which has exactly the observed number of events.
+// Whether a lane holds a whole map, which has exactly the observed totals.
 spec fn holds_a_map(cells: [Lanes], lane: Int, grid: Grid) -> Bool {
   any counts: List<Int> {
     is_redistribution(counts, grid) and lane_is(cells, lane, counts)
@@ -48,6 +48,7 @@ spec fn holds_a_map(cells: [Lanes], lane: Int, grid: Grid) -> Bool {
 spec fn is_redistribution(counts: [Int], grid: Grid) -> Bool {
   counts.sum() == grid.counts.sum()
     and counts.size == grid.counts.size
+    and keeps_totals(counts, grid)
     and every cell, count in counts { count >= 0 and (count == 0 or grid.shares[cell] > 0) }
 }
 
@@ -118,7 +119,8 @@ fn best_scores(
   rough_weights: [Int],
   windows: Windows,
 ) -> List<F64> {
-  // Every map that's searched has exactly the observed number of events.
+  // Every map that's searched has exactly the observed number of events, and so does each of its
+  // places or periods that's allowed for.
   proved require every lane in 0..size { holds_a_map(cells, lane, grid) }
   proved require windows.fit(grid)
   claim result.size == size

@@ -189,7 +189,8 @@ data Running { events: Int = 0, weight: i128 = 0, taken_cells: Int = 0 }
 
 // The strongest window around one center that overlaps none of those taken.
 fn best_around(center: Size, grid: Grid, windows: Windows, taken: Taken) -> Candidate? {
-  proved require windows.fit(grid)
+  // As a `proved require`, this fails in the proof of the parallel loop that calls it.
+  require windows.around.size == grid.place_count, windows.spans.period_count == grid.period_count
   claim leads(result, center, grid, windows, taken.found)
 
   around = windows.around[center]

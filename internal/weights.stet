@@ -27,14 +27,32 @@ pub fn to_shares(levels: [F64]) -> List<Int> {
 // Divides the weight of some events in proportion to the shares. It's the running totals that are
 // rounded, so the weights add up exactly, and so does any run of them that expects whole events.
 pub fn apportion(events: Int, shares: [Int]) -> List<i128> {
+  claim result.size == shares.size
+  claim result.sum() == events * event_weight
+  claim if events >= 0 and shares.all(share => share >= 0) {
+    every weight in result { weight >= 0 }
+  }
+
   if events == 0 { return List.filled(shares.size, 0) }
 
   all_shares = shares.sum()
+  if all_shares <= 0 { panic("where there are events, there's a share") }
+
   var weights = List<i128>(), shares_so_far = 0, weight_so_far: i128 = 0
-  for share in shares {
+  for at, share in shares {
+    invariant if events >= 0 and shares.all(each => each >= 0) {
+      every weight in weights { weight >= 0 }
+    }
+
+    invariant shares_so_far == shares[..at].sum() and weight_so_far == weights.sum()
+    invariant weight_so_far * all_shares
+      <= events * event_weight * shares_so_far
+      < (weight_so_far + 1) * all_shares
+
     shares_so_far += share
     through = (events * event_weight).mul_div(shares_so_far, all_shares, :floor)
-      else panic("where there are events, there's a share")
+      else panic("a part of the weight fits")
+    prove if events >= 0 and share >= 0 { through >= weight_so_far }
     weights.push(through - weight_so_far)
     weight_so_far = through
   }
