@@ -16,6 +16,7 @@ import random { Rng }
 import ./internal/discs { are_distinct_places, are_valid_distances, is_disc }
 import ./internal/grid {
   Grid, are_valid_counts, are_valid_tables, even_levels, events_in, rows_hold_the_tally,
+  whole_periods_are_even, whole_places_are_even,
 }
 import ./internal/problem
 import ./internal/score { excess_events, expected_events }
@@ -129,6 +130,17 @@ pub fn scan(
     }
   }
 
+  // What the choice holds fixed is never listed.
+  claim if succeeds and allow_for is :places | :both {
+    every cluster in result.clusters {
+      cluster.last_period - cluster.first_period + 1 < counts[0].size
+    }
+  }
+
+  claim if succeeds and allow_for is :periods | :both {
+    every cluster in result.clusters { cluster.places.size < counts.size }
+  }
+
   // Each cluster is the strongest window that's clear of those before it, and none is left out.
   claim if succeeds {
     any strongest(grid, searched, _) returned found {
@@ -193,6 +205,7 @@ pub fn scan(
   scores = simulated_scores(map, allowed, simulations, rng.next())
   candidates = strongest(map, allowed, max_clusters)
   proof candidates_match_the_input(candidates, counts, distance, map, allowed)
+  proof candidates_are_not_held_fixed(candidates, map, allowed)
   clusters = candidates.map(found => judge(found, map, scores))
   Report { clusters, simulated_scores: scores, expected: expected_table(map) }
 }

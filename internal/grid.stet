@@ -2,6 +2,8 @@
 
 part proofs/grid
 
+import ./discs { are_distinct_places }
+import ./layout { cell_at, column_of, row_of, sum_by_index, sum_in_any_order }
 import ./problem { Cell, Problem }
 import ./weighing {
   Weighing, are_checked, are_placed, balances_periods, balances_places, weigh_by_period,
@@ -20,6 +22,11 @@ pub data Tally { events: Int, weight: i128 }
 // The whole map's tally. Its `rate` is the same ratio of events to weight, in numbers that are
 // small enough for `events * rate.weight` to fit in an i128.
 pub data Total { events: Int, weight: i128, rate: Tally }
+
+// Whether a window expects exactly the events that it has.
+pub spec fn Total.is_even(self, window: Tally) -> Bool {
+  window.events * @rate.weight == @rate.events * window.weight
+}
 
 // How many of a weight's low bits have to go for any sum of them to fit in an Int.
 pub fn Total.spare_bits(self) -> Int { 64 - u64(@weight >> 63).leading_zeros() }

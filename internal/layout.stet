@@ -2,6 +2,8 @@
 
 part proofs/layout
 
+import ./discs { are_distinct_places }
+
 // One period's cells, for each place in turn.
 pub fn column<T: Copy>(cells: [T], period: Size, place_count: Size, period_count: Size) -> List<T> {
   claim result.size == place_count

@@ -39,6 +39,8 @@ fn scaled_excess(window: Tally, total: Total) -> i128 {
 // The log of how much likelier the map is with a higher rate inside the window than with one rate
 // everywhere. It's 0 for a window that has no more events than expected.
 pub fn score(window: Tally, total: Total) -> F64 {
+  claim if total.is_even(window) { result == 0.0 }
+
   if not has_excess(window, total) { return 0.0 }
 
   outside = Tally { events: total.events - window.events, weight: total.weight - window.weight }

@@ -30,3 +30,28 @@ proof fn candidates_match_the_input(
     rows_hold_the_tally(counts, map, found.places, found.start, found.end, found.tally)
   }
 }
+
+proof fn candidates_are_not_held_fixed(candidates: [Candidate], map: Grid, allowed: Windows) {
+  require every found in candidates {
+    found.is_valid(map, allowed)
+      and found.score > 0.0
+      and are_distinct_places(found.places, map.place_count)
+  }
+
+  require allowed.fit(map)
+  claim every found in candidates {
+    if map.allow_for is :places | :both { found.end - found.start < map.period_count }
+  } by {
+    prove found.is_allowed(allowed.spans)
+      and map.has_tally(found.places, found.start, found.end, found.tally)
+    whole_places_are_even(map, found.places, found.start, found.end, found.tally)
+  }
+
+  claim every found in candidates {
+    if map.allow_for is :periods | :both { found.places.size < map.place_count }
+  } by {
+    prove found.is_allowed(allowed.spans)
+      and map.has_tally(found.places, found.start, found.end, found.tally)
+    whole_periods_are_even(map, found.places, found.start, found.end, found.tally)
+  }
+}

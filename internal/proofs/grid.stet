@@ -28,3 +28,89 @@ pub proof fn rows_hold_the_tally(
   require every place in places { 0 <= place < grid.place_count }
   claim tally.events == events_in(counts, places, start, end)
 }
+
+pub proof fn whole_places_are_even(grid: Grid, places: [Int], start: Int, end: Int, tally: Tally) {
+  require grid.has_tally(places, start, end, tally), 0 <= start <= end <= grid.period_count
+  require every place in places { 0 <= place < grid.place_count }
+  claim if grid.allow_for is :places | :both and end - start == grid.period_count {
+    grid.total.is_even(tally)
+  }
+
+  if grid.allow_for is :places | :both and end - start == grid.period_count {
+    prove every place in places {
+      grid.span_sum(grid.counts, place, start, end)
+          == row_of(grid.counts, place, grid.period_count).sum()
+        and grid.span_sum(grid.weights, place, start, end)
+          == row_of(grid.weights, place, grid.period_count).sum()
+    }
+
+    sum_scaled(
+      places,
+      grid.total.rate.weight,
+      place => grid.span_sum(grid.counts, place, start, end),
+      place => grid.span_sum(grid.weights, place, start, end),
+    )
+  }
+}
+
+pub proof fn whole_periods_are_even(grid: Grid, places: [Int], start: Int, end: Int, tally: Tally) {
+  spec height = grid.place_count
+  spec width = grid.period_count
+
+  require grid.has_tally(places, start, end, tally), 0 <= start <= end <= width
+  require are_distinct_places(places, height)
+
+  claim if grid.allow_for is :periods | :both and places.size >= height {
+    grid.total.is_even(tally)
+  }
+
+  if grid.allow_for is :periods | :both and places.size >= height {
+    all_places_hold_the_columns(grid, grid.counts, places, start, end)
+    all_places_hold_the_columns(grid, grid.weights, places, start, end)
+    sum_scaled(
+      range_list(start, end),
+      grid.total.rate.weight,
+      period => column_of(grid.counts, period, height, width).sum(),
+      period => column_of(grid.weights, period, height, width).sum(),
+    )
+  }
+}
+
+proof fn all_places_hold_the_columns(
+  grid: Grid,
+  cells: [Int],
+  places: [Int],
+  start: Int,
+  end: Int,
+) {
+  spec height = grid.place_count
+  spec width = grid.period_count
+
+  require cells.size == height * width, 0 <= start <= end <= width
+  require are_distinct_places(places, height), places.size >= height
+
+  claim places.sum(place => grid.span_sum(cells, place, start, end))
+    == range_list(start, end).sum(period => column_of(cells, period, height, width).sum())
+
+  sum_in_any_order(places, height, place => grid.span_sum(cells, place, start, end))
+  prove every place in 0..height {
+    grid.span_sum(cells, place, start, end)
+      == range_list(start, end).sum(period => cell_at(cells, place, period, width))
+  } by {
+    prove (place + 1) * width <= cells.size
+    sum_by_index(
+      row_of(cells, place, width),
+      start,
+      end,
+      period => cell_at(cells, place, period, width),
+    )
+  }
+
+  sum_by_rows_or_columns(
+    range_list(0, height),
+    range_list(start, end),
+    (place, period) => cell_at(cells, place, period, width),
+    place => grid.span_sum(cells, place, start, end),
+    period => column_of(cells, period, height, width).sum(),
+  )
+}

@@ -136,3 +136,20 @@ pub proof fn same_totals_add_up(a: [Int], b: [Int], height: Int, width: Int) {
     )
   }
 }
+
+// A sum over all of the places is the same in whatever order they're listed.
+pub proof fn sum_in_any_order(places: [Int], count: Int, term: fn(Int) -> Int) {
+  require count >= 0, are_distinct_places(places, count), places.size >= count
+  claim places.sum(term) == range_list(0, count).sum(term)
+
+  prove places.all_distinct(place => place)
+
+  pigeonhole_in_range(places, place => place, 0, count)
+  if count > 0 {
+    at = places.find(count - 1) else 0
+    prove places[at] == count - 1
+    sum_without(places, at, term)
+    distinct_without(places, at, place => place)
+    sum_in_any_order(places.without(at), count - 1, term)
+  }
+}
