@@ -21,14 +21,7 @@ pub fn join_rows<T: Copy>(rows: [List<T>], period_count: Size) -> List<T> {
   }
 
   var cells = List<T>()
-  for place, row in rows {
-    invariant cells.size == place * period_count
-    invariant every done in 0..place {
-      identical(cells[done * period_count..(done + 1) * period_count], rows[done][..])
-    }
-
-    cells.extend(row)
-  }
+  for row in rows { cells.extend(row) }
 
   cells
 }
@@ -39,8 +32,6 @@ pub fn join_columns<T: Copy>(columns: [List<T>], place_count: Size) -> List<T> {
   claim result.size == place_count * columns.size
   claim every period, items in columns {
     every place, item in items { identical(result[place * columns.size + period], item) }
-  } by {
-    index_splits(place, period, columns.size)
   }
 
   width = columns.size
@@ -62,9 +53,5 @@ pub fn period_totals(cells: [Int], place_count: Size, period_count: Size) -> Lis
     total == column_of(cells, period, place_count, period_count).sum()
   }
 
-  List.filled_by(period_count, period => {
-    items = column(cells, period, place_count, period_count)
-    prove items == column_of(cells, period, place_count, period_count)
-    items.sum()
-  })
+  List.filled_by(period_count, period => { column(cells, period, place_count, period_count).sum() })
 }

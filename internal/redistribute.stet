@@ -17,7 +17,6 @@ pub fn redistribute(grid: Grid, edit rng: Rng) -> List<Int> {
   claim every cell, count in result { count >= 0 and (count == 0 or grid.shares[cell] > 0) }
   claim keeps_totals(result, grid)
 
-  proof events_need_a_share(grid.counts, grid.shares)
   match grid.allow_for {
     :nothing => scatter(grid.total.events, grid.shares, edit rng)
     :places => scatter_by_place(grid, edit rng)
@@ -41,7 +40,6 @@ fn scatter_by_place(grid: Grid, edit rng: Rng) -> List<Int> {
   claim same_place_totals(result, grid.counts, grid.place_count, grid.period_count)
 
   (height, width) = (grid.place_count, grid.period_count)
-  proof placed_by_rows(grid.counts, grid.shares, height, width)
   var rows = List<List<Int>>()
   for place, events in place_totals(grid.counts, height, width) {
     invariant rows.size == place and every done, row in rows {
@@ -50,13 +48,11 @@ fn scatter_by_place(grid: Grid, edit rng: Rng) -> List<Int> {
     }
 
     shares = grid.shares.chunk(place, width)
-    prove shares == row_of(grid.shares, place, width)
     proof events_need_a_share(row_of(grid.counts, place, width), shares)
     rows.push(scatter(events, shares, edit rng))
   }
 
   counts = join_rows(rows, width)
-  prove every place in 0..height { row_of(counts, place, width) == rows[place] }
   proof placed_by_rows(counts, grid.shares, height, width)
   proof same_totals_add_up(counts, grid.counts, height, width)
   counts

@@ -154,7 +154,6 @@ pub fn strongest(grid: Grid, windows: Windows, max_count: Size) -> List<Candidat
   }
 
   found = take taken.found
-  prove every i in 1..found.size { found[i].is_open(grid, windows, found[..i - 1]) }
   found
 }
 
@@ -198,8 +197,6 @@ fn best_around(center: Size, grid: Grid, windows: Windows, taken: Taken) -> Cand
   var best: Candidate? = none, added = 0
   for done, neighborhood in around.neighborhoods {
     invariant added == if done == 0 { 0 } else { around.neighborhoods[done - 1].size }
-    invariant added <= around.nearest.size
-      and are_running_totals(before, around.nearest[..added], grid)
 
     invariant every rival: Candidate {
       if rival.center == center
@@ -265,6 +262,7 @@ fn try_spans(
         weight: before[end].weight - before[start].weight,
       }
 
+      // Both halves of the tally are differences of running totals.
       proof span_sums_subtract(grid, grid.counts, places, start, end)
       proof span_sums_subtract(grid, grid.weights, places, start, end)
       strength = score(tally, grid.total)

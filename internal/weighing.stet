@@ -17,7 +17,6 @@ pub fn weigh_together(counts: [Int], levels: [F64]) -> Weighing {
 
   shares = to_shares(levels)
   weights = shares.map(share => i128(share))
-  proof events_need_a_share(counts, weights)
   Weighing { shares, weights, rate: Tally { events: counts.sum(), weight: weights.sum() } }
 }
 
@@ -38,7 +37,6 @@ pub fn weigh_by_place(
   weights = join_rows(weight_rows, period_count)
   rate = Tally { events: 1, weight: event_weight }
 
-  proof rows_hold_their_cells(counts, place_count, period_count)
   prove every place in 0..place_count {
     row_of(weights, place, period_count) == weight_rows[place]
       and row_of(shares, place, period_count) == share_rows[place]
@@ -113,8 +111,6 @@ pub fn weigh_by_totals(counts: [Int], place_count: Size, period_count: Size) -> 
   weights = join_rows(rows, period_count)
   rate = Tally { events: 1, weight: counts.sum() }
 
-  proof rows_hold_their_cells(weights, place_count, period_count)
-  prove every place in 0..place_count { row_of(weights, place, period_count) == rows[place] }
   proof products_balance(counts, weights, rate, in_places, in_periods)
   proof places_balance_the_map(counts, weights, rate, place_count, period_count)
   Weighing { shares: List.filled(counts.size, 1), weights, rate }

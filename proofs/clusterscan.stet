@@ -42,16 +42,12 @@ proof fn candidates_are_not_held_fixed(candidates: [Candidate], map: Grid, allow
   claim every found in candidates {
     if map.allow_for is :places | :both { found.end - found.start < map.period_count }
   } by {
-    prove found.is_allowed(allowed.spans)
-      and map.has_tally(found.places, found.start, found.end, found.tally)
     whole_places_are_even(map, found.places, found.start, found.end, found.tally)
   }
 
   claim every found in candidates {
     if map.allow_for is :periods | :both { found.places.size < map.place_count }
   } by {
-    prove found.is_allowed(allowed.spans)
-      and map.has_tally(found.places, found.start, found.end, found.tally)
     whole_periods_are_even(map, found.places, found.start, found.end, found.tally)
   }
 }

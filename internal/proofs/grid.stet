@@ -65,6 +65,7 @@ pub proof fn whole_periods_are_even(grid: Grid, places: [Int], start: Int, end: 
   }
 
   if grid.allow_for is :periods | :both and places.size >= height {
+    // Both halves of the tally are sums of whole columns, and each column balances.
     all_places_hold_the_columns(grid, grid.counts, places, start, end)
     all_places_hold_the_columns(grid, grid.weights, places, start, end)
     sum_scaled(
@@ -96,14 +97,6 @@ proof fn all_places_hold_the_columns(
   prove every place in 0..height {
     grid.span_sum(cells, place, start, end)
       == range_list(start, end).sum(period => cell_at(cells, place, period, width))
-  } by {
-    prove (place + 1) * width <= cells.size
-    sum_by_index(
-      row_of(cells, place, width),
-      start,
-      end,
-      period => cell_at(cells, place, period, width),
-    )
   }
 
   sum_by_rows_or_columns(

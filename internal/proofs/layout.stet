@@ -62,17 +62,6 @@ pub proof fn columns_add_up(cells: [Int], height: Int, width: Int) {
 
   rows_add_up(cells, height, width)
   rows_hold_their_cells(cells, height, width)
-  prove every place in 0..height {
-    row_of(cells, place, width).sum()
-      == range_list(0, width).sum(period => cell_at(cells, place, period, width))
-  } by {
-    sum_by_index(
-      row_of(cells, place, width),
-      0,
-      width,
-      period => cell_at(cells, place, period, width),
-    )
-  }
 
   sum_by_rows_or_columns(
     range_list(0, height),
@@ -119,7 +108,6 @@ pub proof fn same_totals_add_up(a: [Int], b: [Int], height: Int, width: Int) {
   claim a.sum() == b.sum()
 
   if same_place_totals(a, b, height, width) {
-    rows_add_up(a, height, width)
     rows_add_up(b, height, width)
     sum_same(
       range_list(0, height),
@@ -129,11 +117,6 @@ pub proof fn same_totals_add_up(a: [Int], b: [Int], height: Int, width: Int) {
   } else {
     columns_add_up(a, height, width)
     columns_add_up(b, height, width)
-    sum_same(
-      range_list(0, width),
-      period => column_of(a, period, height, width).sum(),
-      period => column_of(b, period, height, width).sum(),
-    )
   }
 }
 
@@ -142,14 +125,9 @@ pub proof fn sum_in_any_order(places: [Int], count: Int, term: fn(Int) -> Int) {
   require count >= 0, are_distinct_places(places, count), places.size >= count
   claim places.sum(term) == range_list(0, count).sum(term)
 
-  prove places.all_distinct(place => place)
-
   pigeonhole_in_range(places, place => place, 0, count)
   if count > 0 {
     at = places.find(count - 1) else 0
-    prove places[at] == count - 1
-    sum_without(places, at, term)
-    distinct_without(places, at, place => place)
     sum_in_any_order(places.without(at), count - 1, term)
   }
 }

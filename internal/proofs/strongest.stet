@@ -150,11 +150,8 @@ proof fn open_rivals_were_tried(
     prove rival.places == windows.around[center].nearest[..size]
       and allows(windows.spans, rival.start, rival.end)
     prove every period in rival.start..rival.end { taken_in(before, period) == 0 }
-    span_sums_subtract(grid, grid.counts, rival.places, rival.start, rival.end)
     span_sums_subtract(grid, grid.weights, rival.places, rival.start, rival.end)
     prove is_settled(top, before, rival.start, rival.end, grid.total)
     prove before[rival.end].taken_cells == before[rival.start].taken_cells
-    prove rival.tally.events == before[rival.end].events - before[rival.start].events
-    prove rival.tally.weight == before[rival.end].weight - before[rival.start].weight
   }
 }

@@ -61,9 +61,7 @@ pub proof fn placed_by_rows(counts: [Int], shares: [Int], height: Int, width: In
   }
 
   rows_hold_their_cells(counts, height, width)
-  rows_hold_their_cells(shares, height, width)
   every_cell_has_a_place(counts, height, width)
-  every_cell_has_a_place(shares, height, width)
 }
 
 pub proof fn placed_by_columns(counts: [Int], shares: [Int], height: Int, width: Int) {
@@ -72,8 +70,6 @@ pub proof fn placed_by_columns(counts: [Int], shares: [Int], height: Int, width:
     are_placed(column_of(counts, period, height, width), column_of(shares, period, height, width))
   }
 
-  every_cell_has_a_place(counts, height, width)
-  every_cell_has_a_place(shares, height, width)
   prove every cell, count in counts {
     count == column_of(counts, cell % width, height, width)[cell / width]
       and shares[cell] == column_of(shares, cell % width, height, width)[cell / width]
@@ -100,7 +96,6 @@ proof fn signs_by_columns(cells: [Int], height: Int, width: Int) {
     every item in cells { item >= 0 }
   }
 
-  every_cell_has_a_place(cells, height, width)
   prove every cell, item in cells {
     item == column_of(cells, cell % width, height, width)[cell / width]
   }
@@ -117,7 +112,6 @@ proof fn places_balance_the_map(
   require balances_places(counts, weights, rate, height, width)
   claim weights.sum() == rate.weight * counts.sum()
 
-  rows_add_up(counts, height, width)
   rows_add_up(weights, height, width)
   sum_scaled(
     range_list(0, height),
@@ -138,7 +132,6 @@ proof fn periods_balance_the_map(
   require balances_periods(counts, weights, rate, height, width)
   claim weights.sum() == rate.weight * counts.sum()
 
-  columns_add_up(counts, height, width)
   columns_add_up(weights, height, width)
   sum_scaled(
     range_list(0, width),
@@ -186,7 +179,6 @@ proof fn products_balance(
     every weight in weights { weight >= 0 }
   }
 
-  rows_hold_their_cells(weights, height, width)
   every_cell_has_a_place(weights, height, width)
   prove every place in 0..height {
     row_of(weights, place, width).sum() == in_places[place] * in_periods.sum()
