@@ -4,6 +4,7 @@
 // rough weight, and the few windows that get through a sieve are the only ones that are weighed
 // exactly and scored.
 
+import hint
 import parallel
 import random
 import ./grid { Grid, Tally, Total }
@@ -90,25 +91,29 @@ fn fill_lane(edit cells: [Lanes], lane: Int, counts: [Int]) {
 // The best score so far in each of a batch's maps, and a sieve whose floor is above none of them.
 type Leaderboard { total: Total, scores: List<F64>, sieve: Sieve }
 
-// A neighborhood's exact weight before each period, apart from the skipped ones. It only holds the
-// first `added` of the places, and catches up when a window needs it.
-type ExactWeights { skipped: Size, added: Size = 0, before: List<i128> }
-
-fn ExactWeights.clear(edit self) {
-  if @added > 0 { @before.fill(0) }
-  @added = 0
+// The exact weight of a center's `nearest` places before each period, apart from the skipped ones.
+// It only holds the first `added` of them, and catches up when a window needs more.
+type ExactWeights {
+  grid: read Grid,
+  nearest: [Int],
+  skipped: Size,
+  added: Size = 0,
+  before: List<i128> = [],
 }
 
-fn ExactWeights.weigh(edit self, places: [Int], start: Int, end: Int, grid: Grid) -> i128 {
-  for place in places[@added..] {
+fn ExactWeights.weigh(edit self, place_count: Size, start: Int, end: Int) -> i128 {
+  hint.no_inline()  // This is seldom called, and would crowd the search's loop.
+
+  @before.grow_to(@grid.period_count + 1, 0)
+  for place in @nearest[@added..place_count] {
     var so_far: i128 = 0
-    for at, weight in grid.weights.chunk(place, grid.period_count)[@skipped..] {
+    for at, weight in @grid.weights.chunk(place, @grid.period_count)[@skipped..] {
       so_far += weight
       @before[@skipped + at + 1] += so_far
     }
   }
 
-  @added = places.size
+  @added = place_count
   @before[end] - @before[start]
 }
 
@@ -139,11 +144,10 @@ fn best_scores(
   // What the neighborhood holds before each period, apart from the skipped ones.
   var events_before = List.filled(period_count + 1, [0.0; lane_count])
   var weight_before = List.filled(period_count + 1, 0)
-  var exact = ExactWeights { skipped, before: List.filled(period_count + 1, i128(0)) }
   for around in windows.around {
     events_before.fill([0.0; lane_count])
     weight_before.fill(0)
-    exact.clear()
+    var exact = ExactWeights { grid, nearest: around.nearest, skipped }
 
     var added = 0
     for neighborhood in around.neighborhoods {
@@ -157,9 +161,7 @@ fn best_scores(
       }
 
       added = neighborhood.size
-      search_spans(edit board, events_before, weight_before, windows.spans, (start, end) => {
-        exact.weigh(around.nearest[..added], start, end, grid)
-      })
+      search_spans(edit board, events_before, weight_before, windows.spans, edit exact, added)
     }
   }
 
@@ -190,7 +192,8 @@ simd fn search_spans(
   events_before: [Lanes],
   weight_before: [Int],
   spans: Spans,
-  exact_weight: fn(Int, Int) -> i128,
+  edit exact: ExactWeights,
+  place_count: Size,
 ) {
   require weight_before.size == events_before.size
 
@@ -205,7 +208,12 @@ simd fn search_spans(
       }
 
       if passed != 0 {
-        board.offer(passed, events_before[start], events_before[end], exact_weight(start, end))
+        board.offer(
+          passed,
+          events_before[start],
+          events_before[end],
+          exact.weigh(place_count, start, end),
+        )
       }
     }
   }
@@ -214,9 +222,11 @@ simd fn search_spans(
 // Scores one window in each map that has its bit set in `passed`.
 fn Leaderboard.offer(edit self, passed: u32, before_start: Lanes, before_end: Lanes, weight: i128) {
   // Where the totals leave no window any excess, the floor stays at 0 and they all get this far.
-  var most = 0.0
-  for lane in 0..lane_count { most = max(most, before_end[lane] - before_start[lane]) }
-  if not has_excess(Tally { events: whole_events(most), weight }, @total) { return }
+  if @sieve.floor == 0.0 {
+    var most = 0.0
+    for lane in 0..lane_count { most = max(most, before_end[lane] - before_start[lane]) }
+    if not has_excess(Tally { events: whole_events(most), weight }, @total) { return }
+  }
 
   for lane, edit best in @scores {
     if (passed >> lane) & 1 == 0 { continue }
