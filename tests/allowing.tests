@@ -2,6 +2,8 @@
 
 import clusterscan { AllowFor, Cell, Cluster, Limits, Report, scan }
 import random
+import sim
+import tasks
 
 const mileposts = [0.0, 1.0, 3.0, 7.0]
 
@@ -107,6 +109,18 @@ test "events where a given level is zero are still refused, by name" {
   ) fails :unexpected_events(Cell { place: 0, period: 2 })
 }
 
+test "a period with one event is measured as finely beside 2^53 others as by itself" {
+  counts: List<List<Int>> = [[(1 << 53) - 2, 0, 1], [0, 1, 0], [0, 0, 0]]
+  levels: List<List<F64>> = [[1.0, 0.1, 1e-300], [0.0, 0.1, 1.0], [0.0, 0.1, 1e-20]]
+  report = on_the_road(:periods, counts, levels)
+  expect report.expected.all(row => row[1] == 1.0 / 3.0)
+
+  // A tiny level is rounded up, against its own period's total.
+  expect [0, 2].all(place => 1e-19 < report.expected[place][2] < 1e-18)
+  expect report.clusters.map(cluster => (cluster.places[0], cluster.first_period))
+    == [(0, 2), (1, 1)]
+}
+
 test "under periods, one place gives no clusters" {
   expect on_the_road(:periods, [[7, 1]], [[0.1, 0.3]]).clusters.is_empty()
 }
@@ -130,6 +144,11 @@ test "under both, an ongoing cluster is found beside a place with no events" {
 test "under both, one place or one period gives no clusters" {
   expect on_the_road(:both, [[7], [1]], [], Limits { max_places: 2 }).clusters.is_empty()
   expect on_the_road(:both, [[7, 1]], []).clusters.is_empty()
+}
+
+test "under both, levels aren't silently ignored" {
+  sim.allow_panics(1)
+  expect tasks.isolated(() => on_the_road(:both, [[1]], [[1.0]])) fails tasks.StopReport { .. }
 }
 
 test "under both, trillions of events are shuffled" {
