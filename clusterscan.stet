@@ -73,7 +73,8 @@ pub data Report {
 }
 
 // Finds the strongest clusters, and judges them against `simulations` maps that have the same
-// number of events, redistributed at random. The smallest probability is 1 / (simulations + 1).
+// number of events, redistributed at random within the totals that `allow_for` keeps. The smallest
+// probability is 1 / (simulations + 1).
 //
 // The tables are indexed by place and then by period. Only the ratios of the expected levels
 // matter, so they can be forecasts, populations, miles of pipe or units sold. `distance` is given a
