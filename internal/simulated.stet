@@ -4,7 +4,6 @@
 // rough weight, and the few windows that get through a sieve are the only ones that are weighed
 // exactly and scored.
 
-import hint
 import parallel
 import random
 import ./grid { Grid, Tally, Total }
@@ -102,8 +101,6 @@ type ExactWeights {
 }
 
 fn ExactWeights.weigh(edit self, place_count: Size, start: Int, end: Int) -> i128 {
-  hint.no_inline()  // This is seldom called, and would crowd the search's loop.
-
   @before.grow_to(@grid.period_count + 1, 0)
   for place in @nearest[@added..place_count] {
     var so_far: i128 = 0
@@ -161,7 +158,13 @@ fn best_scores(
       }
 
       added = neighborhood.size
-      search_spans(edit board, events_before, weight_before, windows.spans, edit exact, added)
+      var end = windows.spans.first_end(), start = 0
+      while sift(board.sieve, events_before, weight_before, windows.spans, end, start)
+          is some(span) {
+        weight = exact.weigh(added, span.start, span.end)
+        board.offer(span.passed, events_before[span.start], events_before[span.end], weight)
+        (end, start) = (span.end, span.start + 1)
+      }
     }
   }
 
@@ -187,19 +190,25 @@ simd fn add_place(
   }
 }
 
-simd fn search_spans(
-  edit board: Leaderboard,
+// A span that got through the sieve, in each map that has its bit set in `passed`.
+data Sifted { start: Int, end: Int, passed: u32 }
+
+// Finds the next such span, going by end and then by start. The caller scores it, since that code
+// would slow this loop down even when it isn't run.
+simd fn sift(
+  sieve: Sieve,
   events_before: [Lanes],
   weight_before: [Int],
   spans: Spans,
-  edit exact: ExactWeights,
-  place_count: Size,
-) {
+  from_end: Int,
+  from_start: Int,
+) -> Sifted? {
   require weight_before.size == events_before.size
 
-  for end in spans.first_end()..events_before.size {
-    for start in spans.first_start(end)..=spans.last_start(end) {
-      threshold = board.sieve.threshold(weight_before[end] - weight_before[start])
+  for end in from_end..events_before.size {
+    first = max(spans.first_start(end), if end == from_end { from_start } else { 0 })
+    for start in first..=spans.last_start(end) {
+      threshold = sieve.threshold(weight_before[end] - weight_before[start])
 
       var passed: u32 = 0
       for lane in 0..lane_count {
@@ -207,16 +216,11 @@ simd fn search_spans(
         passed |= if events > threshold { u32(1) << lane } else { 0 }
       }
 
-      if passed != 0 {
-        board.offer(
-          passed,
-          events_before[start],
-          events_before[end],
-          exact.weigh(place_count, start, end),
-        )
-      }
+      if passed != 0 { return Sifted { start, end, passed } }
     }
   }
+
+  none
 }
 
 // Scores one window in each map that has its bit set in `passed`.
