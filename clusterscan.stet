@@ -208,6 +208,10 @@ pub fn scan(
   proof candidates_match_the_input(candidates, counts, distance, map, allowed)
   proof candidates_are_not_held_fixed(candidates, map, allowed)
   clusters = candidates.map(found => judge(found, map, scores))
+
+  // Without these, the proof that nothing stronger is missed is close to the prover's limit.
+  prove every i, cluster in clusters { is_report_of(cluster, candidates[i]) }
+  prove every i, cluster in clusters { is_unbeaten(cluster.score, map, allowed, candidates[..i]) }
   Report { clusters, simulated_scores: scores, expected: expected_table(map) }
 }
 

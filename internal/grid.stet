@@ -53,6 +53,9 @@ pub type Grid {
   claim @total.events <= max_events
   claim @total.events == 0 or (@total.events > 0 and @total.weight > 0)
   claim are_placed(@counts, @shares)
+  claim if @allow_for is :nothing {
+    every cell, share in @shares { @weights[cell] == share }
+  }
   claim if @allow_for is :both {
     every share in @shares { share == 1 }
   }

@@ -14,6 +14,8 @@ pub data Weighing { shares: List<Int>, weights: List<i128>, rate: Tally }
 
 pub fn weigh_together(counts: [Int], levels: [F64]) -> Weighing {
   claim if are_checked(counts, levels) { result.fits(counts) }
+  claim result.weights.size == result.shares.size
+    and every cell, share in result.shares { result.weights[cell] == share }
 
   shares = to_shares(levels)
   weights = shares.map(share => i128(share))
