@@ -147,11 +147,11 @@ proof fn open_rivals_were_tried(
       not (rival.score > top)
     }
   } by {
+    // The rival is this neighborhood over an allowed span with no taken cell, so it was scored.
     prove rival.places == windows.around[center].nearest[..size]
       and allows(windows.spans, rival.start, rival.end)
     prove every period in rival.start..rival.end { taken_in(before, period) == 0 }
     span_sums_subtract(grid, grid.weights, rival.places, rival.start, rival.end)
     prove is_settled(top, before, rival.start, rival.end, grid.total)
-    prove before[rival.end].taken_cells == before[rival.start].taken_cells
   }
 }
