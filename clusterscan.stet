@@ -223,6 +223,7 @@ pub spec fn share_a_cell(a: Cluster, b: Cluster) -> Bool {
 pub spec fn is_within(cluster: Cluster, limits: Limits, period_count: Int) -> Bool {
   1 <= cluster.places.size <= limits.max_places
     and cluster.radius <= limits.max_radius
+    and cluster.observed >= limits.min_events
     and limits.min_periods <= cluster.last_period - cluster.first_period + 1 <= limits.max_periods
     and 0 <= cluster.first_period
     and cluster.last_period < period_count

@@ -51,7 +51,7 @@ test "a planted cluster is found, with its members and its excess" {
 
 test "a report agrees with the model" (seed: u64, simulations: u8) {
   var rng = random.new(seed)
-  world = random_world(edit rng)
+  world = random_world(edit rng).with_any_least(edit rng)
   report = scan_world(world, seed, simulations % 20)
   expect report.simulated_scores.size == simulations % 20
 
@@ -78,7 +78,7 @@ test "a report agrees with the model" (seed: u64, simulations: u8) {
 
 test "a report has the model's expected events for each cell" (seed: u64) {
   var rng = random.new(seed)
-  world = random_world(edit rng)
+  world = random_world(edit rng).with_any_least(edit rng)
   table = scan_world(world, seed, 0).expected
   expect table.map(row => row.size) == world.counts.map(row => row.size)
   for place, row in table {
@@ -96,7 +96,7 @@ test "ties go to fewer places, fewer periods, the lower center and then the earl
     ..drawn,
     counts: drawn.counts.map(row => row.map(_ => 3 * rng.below(2))),
     expected: drawn.expected.map(row => row.map(_ => 1.0)),
-  }
+  }.with_any_least(edit rng)
 
   var taken = List<Window>()
   for cluster in scan_world(world, seed, 0).clusters {
@@ -121,7 +121,7 @@ test "ties go to fewer places, fewer periods, the lower center and then the earl
 
 test "each simulated map gets the model's search, under all of the caller's limits" (seed: u64) {
   var rng = random.new(seed), twin = random.new(seed)
-  world = random_world(edit rng)
+  world = random_world(edit rng).with_any_least(edit rng)
   map = Grid.new(world.counts, world.expected, world.allow_for)
   streams = twin.next()
   for index, best in scan_world(world, seed, rng.between(1, 20)).simulated_scores {
@@ -145,7 +145,7 @@ test "every map that's as strong as a cluster counts against it, in any unit of 
   var rng = random.new(seed), twin = random.new(seed)
   streams = twin.next()
   for _ in 0..10 {
-    whole = sparse_world(edit rng)
+    whole = sparse_world(edit rng).with_any_least(edit rng)
     unit = (10.0 * rng.normal()).exp()
     scaled = World { ..whole, expected: whole.expected.map(row => row.map(level => level * unit)) }
     map = Grid.new(scaled.counts, scaled.expected, scaled.allow_for)
@@ -184,7 +184,8 @@ test "a simulated map gets exactly the best score that it would if it had been o
   seed: u64,
 ) {
   var rng = random.new(seed), twin = random.new(seed)
-  world = if rng.chance(0.5) { random_world(edit rng) } else { extreme_world(edit rng) }
+  drawn = if rng.chance(0.5) { random_world(edit rng) } else { extreme_world(edit rng) }
+  world = drawn.with_any_least(edit rng)
   map = Grid.new(world.counts, world.expected, world.allow_for)
   streams = twin.next()
   for index, best in scan_world(world, seed, rng.between(1, 18)).simulated_scores {
@@ -262,6 +263,7 @@ test "simulated scores come up as often as they do over all possible maps, under
     Limits { max_places: 3, min_periods: 2 },
     Limits { max_places: 3, max_periods: 1 },
     Limits { max_places: 3, ongoing_only: true },
+    Limits { max_places: 1, min_events: 2 },
   )
   world = World {
     counts: [[0, 3], [0, 0], [0, 0]],
@@ -384,6 +386,7 @@ test "by default, only the number of places is limited" {
     min_periods: 1,
     max_periods: Int.max_value(),
     ongoing_only: false,
+    min_events: 1,
   }
 }
 

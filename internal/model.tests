@@ -49,6 +49,16 @@ pub fn random_world(edit rng: Rng) -> World {
   }
 }
 
+// Half of the time, this sets a least number of events. It's as many as some window has, or one
+// more, so that it falls on an edge whatever the size of the counts.
+pub fn World.with_any_least(self, edit rng: Rng) -> World {
+  if rng.chance(0.5) { return self }
+
+  window = rng.choice(@windows()) else return self
+  min_events = max(1, @observed_in(window) + rng.below(2))
+  World { ..self, limits: Limits { ..@limits, min_events } }
+}
+
 // What the caller passes for the levels.
 pub fn World.levels(self) -> List<List<F64>> {
   if @allow_for is :both { [] } else { @expected }
@@ -89,7 +99,7 @@ pub fn World.windows_around(self, center: Int) -> List<Window> {
     }
   }
 
-  windows
+  windows.filter(window => @observed_in(window) >= @limits.min_events)
 }
 
 pub fn Window.length(self) -> Int { @last - @first + 1 }

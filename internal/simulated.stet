@@ -190,7 +190,8 @@ simd fn add_place(
   }
 }
 
-// A span that got through the sieve, in each map that has its bit set in `passed`.
+// A span that has enough events and got through the sieve, in each map that has its bit set in
+// `passed`.
 data Sifted { start: Int, end: Int, passed: u32 }
 
 // Finds the next such span, going by end and then by start. The caller scores it, since that code
@@ -205,10 +206,12 @@ simd fn sift(
 ) -> Sifted? {
   require weight_before.size == events_before.size
 
+  // This is only rounded above 2^53, where it's still more than any window has.
+  too_few = F64(spans.limits.min_events - 1)
   for end in from_end..events_before.size {
     first = max(spans.first_start(end), if end == from_end { from_start } else { 0 })
     for start in first..=spans.last_start(end) {
-      threshold = sieve.threshold(weight_before[end] - weight_before[start])
+      threshold = max(too_few, sieve.threshold(weight_before[end] - weight_before[start]))
 
       var passed: u32 = 0
       for lane in 0..lane_count {

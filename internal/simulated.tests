@@ -16,7 +16,7 @@ fn plain_best_score(counts: [Int], grid: Grid, windows: Windows) -> F64 {
             tally.weight += grid.weights[row + start..row + end].sum()
           }
 
-          best = max(best, score(tally, grid.total))
+          if tally.events >= spans.limits.min_events { best = max(best, score(tally, grid.total)) }
         }
       }
     }
@@ -32,7 +32,7 @@ fn simulated_map(grid: Grid, seed: u64, index: Int) -> List<Int> {
 
 test "each score is the model's best on that simulated map" (seed: u64) {
   var rng = random.new(seed)
-  world = random_world(edit rng)
+  world = random_world(edit rng).with_any_least(edit rng)
   grid = Grid.new(world.counts, world.expected, world.allow_for)
   windows =
     Windows.new(grid.place_count, grid.period_count, (a, b) => world.distances[a][b], world.limits)
@@ -44,10 +44,12 @@ test "each score is the model's best on that simulated map" (seed: u64) {
 test "the sieve and the lanes change no score, however many events there are" {
   events = each(1, 2, 9, 300, 100_000, 1 << 53)
   spread = each(0.0, 1.0, 12.0)
+  min_events = each(1, events / 3 + 2, events)
   var rng = random.new(events), counts = List.filled(12, List.filled(6, 0))
   counts[0][0] = events
   grid = Grid.new(counts, counts.map(row => row.map(_ => (spread * rng.normal()).exp())))
-  windows = Windows.new(12, 6, (a, b) => F64(a * a - b * b).abs(), Limits { max_places: 12 })
+  limits = Limits { max_places: 12, min_events }
+  windows = Windows.new(12, 6, (a, b) => F64(a * a - b * b).abs(), limits)
 
   // That's two full batches and part of a third.
   map_count = 2 * lane_count + 3

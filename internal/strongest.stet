@@ -21,6 +21,7 @@ pub data Candidate {
 pub spec fn Candidate.is_allowed(self, spans: Spans) -> Bool {
   1 <= @places.size <= spans.limits.max_places
     and @radius <= spans.limits.max_radius
+    and @tally.events >= spans.limits.min_events
     and spans.limits.min_periods <= @end - @start <= spans.limits.max_periods
     and 0 <= @start
     and @end <= spans.period_count
@@ -251,7 +252,7 @@ fn try_spans(
       invariant is_around(best, center, grid, windows) and score_of(best) >= top
       invariant every earlier in 0..start {
         if allows(spans, earlier, end) {
-          is_settled(score_of(best), before, earlier, end, grid.total)
+          is_settled(score_of(best), before, earlier, end, spans, grid.total)
         }
       }
 
@@ -261,6 +262,8 @@ fn try_spans(
         events: before[end].events - before[start].events,
         weight: before[end].weight - before[start].weight,
       }
+
+      if tally.events < spans.limits.min_events { continue }
 
       // Both halves of the tally are differences of running totals.
       proof span_sums_subtract(grid, grid.counts, places, start, end)

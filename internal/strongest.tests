@@ -42,7 +42,7 @@ test "equal clusters come in order of center, and then of time" {
 
 test "each window is the model's strongest of those that are left" (seed: u64) {
   var rng = random.new(seed)
-  world = random_world(edit rng)
+  world = random_world(edit rng).with_any_least(edit rng)
   grid = Grid.new(world.counts, world.expected, world.allow_for)
   windows =
     Windows.new(grid.place_count, grid.period_count, (a, b) => world.distances[a][b], world.limits)

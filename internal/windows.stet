@@ -21,6 +21,8 @@ pub data Limits {
   max_periods: Positive = Int.max_value(),
   // Whether a cluster has to reach the last period, as when watching for a new outbreak.
   ongoing_only: Bool = false,
+  // The fewest observed events in a cluster, over all of its places and periods.
+  min_events: Positive = 1,
 }
 
 // A disc around a center, which holds the first `size` places of that center's `nearest`.

@@ -65,12 +65,20 @@ spec fn allows(spans: Spans, start: Int, end: Int) -> Bool {
     and (not spans.limits.ongoing_only or end == spans.period_count)
 }
 
-// The span has a taken cell, or it scores no more than `top`.
-spec fn is_settled(top: F64, before: [Running], start: Int, end: Int, total: Total) -> Bool {
+// The span has a taken cell or too few events, or it scores no more than `top`.
+spec fn is_settled(
+  top: F64,
+  before: [Running],
+  start: Int,
+  end: Int,
+  spans: Spans,
+  total: Total,
+) -> Bool {
   0 <= start <= end < before.size
     and (before[end].taken_cells > before[start].taken_cells or every tally: Tally {
       if tally.events == before[end].events - before[start].events
-          and tally.weight == before[end].weight - before[start].weight {
+          and tally.weight == before[end].weight - before[start].weight
+          and tally.events >= spans.limits.min_events {
         not (score(tally, total) > top)
       }
     })
@@ -86,7 +94,7 @@ spec fn are_settled(
 ) -> Bool {
   every end in 0..next_end {
     every start in 0..end {
-      if allows(spans, start, end) { is_settled(top, before, start, end, total) }
+      if allows(spans, start, end) { is_settled(top, before, start, end, spans, total) }
     }
   }
 }
@@ -152,6 +160,6 @@ proof fn open_rivals_were_tried(
       and allows(windows.spans, rival.start, rival.end)
     prove every period in rival.start..rival.end { taken_in(before, period) == 0 }
     span_sums_subtract(grid, grid.weights, rival.places, rival.start, rival.end)
-    prove is_settled(top, before, rival.start, rival.end, grid.total)
+    prove is_settled(top, before, rival.start, rival.end, windows.spans, grid.total)
   }
 }
