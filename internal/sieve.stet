@@ -4,6 +4,9 @@
 // more than some floor, then so does any that lies on or under the straight line between them. A
 // sieve has such a line for each doubling of the weight. It goes by rough weights, which are
 // faster.
+//
+// A batch of maps shares one floor, which can be far below some of their best scores, as when few
+// windows have enough events. So what gets through is then tried against its own map's best.
 
 import ./grid { Tally, Total }
 import ./score { score }
@@ -17,7 +20,14 @@ const slope_margin = 1.0 - 1e-14
 data Line { from_weight: Int = 0, events: F64 = 0.0, slope: F64 = 0.0 }
 
 // A line's index is the number of leading zeros in the weights that it covers.
-pub type Sieve { pub readonly floor: F64, lines: [Line; 65] }
+pub type Sieve {
+  pub readonly floor: F64,
+  lines: [Line; 65],
+  all_events: F64,
+  // The events that a unit of rough weight expects. It has the slope's margin, so it's never too
+  // high.
+  rate: F64,
+}
 
 pub fn Sieve.new(floor: F64, total: Total) -> Sieve {
   whole = total.rough(total.weight)
@@ -31,13 +41,25 @@ pub fn Sieve.new(floor: F64, total: Total) -> Sieve {
     (from_weight, from_events) = (weight, events)
   }
 
-  Sieve { floor, lines }
+  all_events = F64(total.events)
+  rate = slope_margin * (all_events / F64(total.weight)).ldexp(total.spare_bits())
+  Sieve { floor, lines, all_events, rate }
 }
 
 // A window of this rough weight can only score above the floor if it has more events than this.
 pub inline fn Sieve.threshold(self, weight: Int) -> F64 {
   line = @lines[line_index(weight)]
   line.events + (line.slope * F64(weight - line.from_weight)).floor()
+}
+
+// Whether a window of this rough weight could score above `best`. With c of the N events where e
+// are expected, its score is the integral of N (c - t) / (t (N - t)) for t from e to c. That's at
+// most N (c - e)^2 / (2 e (N - c)), which is close when c is near e.
+pub inline fn Sieve.may_beat(self, best: F64, events: F64, weight: Int) -> Bool {
+  expected = @rate * F64(weight)
+  excess = events - expected
+  @all_events * excess * excess.abs()
+    > 2.0 * floor_margin * expected * best * (@all_events - events)
 }
 
 inline fn line_index(weight: Int) -> Int { u64(weight).leading_zeros() }

@@ -1,4 +1,5 @@
 import random { Rng }
+import ./score { expected_events }
 
 // A number from 1 to `most`, in which every magnitude is about as likely.
 fn any_magnitude(most: Int, edit rng: Rng) -> Int {
@@ -46,6 +47,39 @@ test "a rough weight rules out no window whose exact weight scores above the flo
       expect score(Tally { events: most, weight }, total) <= floor
     }
   }
+}
+
+test "a window may beat any best that's no higher than its own score" (seed: u64) {
+  var rng = random.new(seed)
+  events = any_magnitude(1 << 53, edit rng)
+  unit: i128 = if rng.chance(0.5) { 1 << 72 } else { events }
+  total = if rng.chance(0.5) {
+    whole(events, any_magnitude(1 << 61, edit rng))
+  } else {
+    Total { events, weight: events * unit, rate: Tally { events: 1, weight: unit } }
+  }
+
+  sieve = Sieve.new(0.0, total)
+  for _ in 0..100 {
+    part = max(1, total.weight / any_magnitude(1 << 61, edit rng))
+    for weight in [part, max(1, total.weight - part), total.weight] {
+      expected = expected_events(weight, total).to_int() else panic("it's at most all the events")
+      for extra in [0, 1, any_magnitude(events, edit rng), events] {
+        window = Tally { events: min(events, expected + extra), weight }
+        own = score(window, total)
+        best = if rng.chance(0.2) { 0.0 } else { own }
+        expect own == 0.0 or sieve.may_beat(best, F64(window.events), total.rough(weight))
+      }
+    }
+  }
+}
+
+test "a large window can't beat a best that's a little above its score" {
+  total = whole(each(100_000, 1 << 50), 10 << 57)
+  tenths = each(1, 5, 9)
+  window = Tally { events: total.events / 10 * tenths + total.events.isqrt(), weight: tenths << 57 }
+  best = 1.05 * score(window, total)
+  expect not Sieve.new(0.0, total).may_beat(best, F64(window.events), tenths << 57)
 }
 
 test "windows well under the floor are ruled out" {

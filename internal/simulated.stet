@@ -88,7 +88,7 @@ fn fill_lane(edit cells: [Lanes], lane: Int, counts: [Int]) {
 }
 
 // The best score so far in each of a batch's maps, and a sieve whose floor is above none of them.
-type Leaderboard { total: Total, scores: List<F64>, sieve: Sieve }
+type Leaderboard { total: Total, size: Size, scores: Lanes, sieve: Sieve }
 
 // The exact weight of a center's `nearest` places before each period, apart from the skipped ones.
 // It only holds the first `added` of them, and catches up when a window needs more.
@@ -129,7 +129,8 @@ fn best_scores(
 
   var board = Leaderboard {
     total: grid.total,
-    scores: List.filled(size, 0.0),
+    size,
+    scores: [0.0; lane_count],
     sieve: Sieve.new(0.0, grid.total),
   }
 
@@ -159,8 +160,7 @@ fn best_scores(
 
       added = neighborhood.size
       var end = windows.spans.first_end(), start = 0
-      while sift(board.sieve, events_before, weight_before, windows.spans, end, start)
-          is some(span) {
+      while sift(board, events_before, weight_before, windows.spans, end, start) is some(span) {
         weight = exact.weigh(added, span.start, span.end)
         board.offer(span.passed, events_before[span.start], events_before[span.end], weight)
         (end, start) = (span.end, span.start + 1)
@@ -168,7 +168,7 @@ fn best_scores(
     }
   }
 
-  board.scores
+  copy board.scores[..size]
 }
 
 simd fn add_place(
@@ -197,7 +197,7 @@ data Sifted { start: Int, end: Int, passed: u32 }
 // Finds the next such span, going by end and then by start. The caller scores it, since that code
 // would slow this loop down even when it isn't run.
 simd fn sift(
-  sieve: Sieve,
+  board: Leaderboard,
   events_before: [Lanes],
   weight_before: [Int],
   spans: Spans,
@@ -211,7 +211,11 @@ simd fn sift(
   for end in from_end..events_before.size {
     first = max(spans.first_start(end), if end == from_end { from_start } else { 0 })
     for start in first..=spans.last_start(end) {
-      threshold = max(too_few, sieve.threshold(weight_before[end] - weight_before[start]))
+      weight = weight_before[end] - weight_before[start]
+      too_weak = board.sieve.threshold(weight)
+
+      // This is faster than `max`, which has to look out for NaN.
+      threshold = if too_weak > too_few { too_weak } else { too_few }
 
       var passed: u32 = 0
       for lane in 0..lane_count {
@@ -219,6 +223,16 @@ simd fn sift(
         passed |= if events > threshold { u32(1) << lane } else { 0 }
       }
 
+      if passed == 0 { continue }
+
+      var contending: u32 = 0
+      for lane in 0..lane_count {
+        events = events_before[end][lane] - events_before[start][lane]
+        may_beat = board.sieve.may_beat(board.scores[lane], events, weight)
+        contending |= if may_beat { u32(1) << lane } else { 0 }
+      }
+
+      passed &= contending
       if passed != 0 { return Sifted { start, end, passed } }
     }
   }
@@ -241,7 +255,7 @@ fn Leaderboard.offer(edit self, passed: u32, before_start: Lanes, before_end: La
     best = max(best, score(Tally { events, weight }, @total))
   }
 
-  floor = @scores.min() else panic("a batch has at least one map")
+  floor = @scores[..@size].min() else panic("a batch has at least one map")
   if floor > @sieve.floor * sieve_growth { @sieve = Sieve.new(floor, @total) }
 }
 

@@ -73,6 +73,21 @@ fn main() {
   longer = Limits { ..base.limits, max_periods: 40 }
   expect_growth("max_periods", base, Job { ..base, limits: longer }, 10)
 
+  // A high least leaves few windows, and some maps' best scores far below the others'. This map has
+  // about 40,000 events.
+  long = Job {
+    places: 1,
+    periods: 2000,
+    limits: Limits { max_places: 1 },
+    simulations: 256,
+    max_clusters: 0,
+  }
+
+  for min_events in [5, 10_000, 20_000, 1 << 53] {
+    limits = Limits { ..long.limits, min_events }
+    expect_growth("a least of {min_events} events", long, Job { ..long, limits }, 1)
+  }
+
   // What a scan allows for should hardly matter, and nor should having nearly 2^53 events.
   plain = Job { places: 200, simulations: 256 }
   one_period = Job {
