@@ -4,6 +4,7 @@
 
 import random { Rng }
 import ./clusterscan { AllowFor, Limits, Report, scan }
+import ./internal/grid { events_in }
 
 pub fn scan_any_distances(
   counts: [List<Int>],
@@ -37,6 +38,14 @@ pub fn scan_any_distances(
           and not cluster.places[..at].has(place)
           and (at == 0 or look_up(distances, cluster.places[0], place) <= limits.max_radius)
       }
+    }
+  }
+
+  // No crew is sent out for fewer events than the least, going by the caller's own counts.
+  claim if succeeds {
+    every cluster in result.clusters {
+      events_in(counts, cluster.places, cluster.first_period, cluster.last_period + 1)
+        >= limits.min_events
     }
   }
 
