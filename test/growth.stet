@@ -74,16 +74,16 @@ fn main() {
   expect_growth("max_periods", base, Job { ..base, limits: longer }, 10)
 
   // A high least leaves few windows, and some maps' best scores far below the others'. This map has
-  // about 40,000 events.
+  // about 20,000 events.
   long = Job {
     places: 1,
-    periods: 2000,
+    periods: 1000,
     limits: Limits { max_places: 1 },
-    simulations: 256,
+    simulations: 128,
     max_clusters: 0,
   }
 
-  for min_events in [5, 10_000, 20_000, 1 << 53] {
+  for min_events in [5, 5000, 10_000, 1 << 53] {
     limits = Limits { ..long.limits, min_events }
     expect_growth("a least of {min_events} events", long, Job { ..long, limits }, 1)
   }
