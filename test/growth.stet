@@ -1,9 +1,8 @@
 // Checks that a scan's time grows no faster than README.md says.
 
 import clusterscan { AllowFor, Limits }
-import cores
 import random
-import tasks
+import ./support/scans { Scan }
 
 data Job {
   places: Size = 1000,
@@ -16,49 +15,30 @@ data Job {
   events: Int = 1,
 }
 
-fn run(job: Job) {
+fn draw(job: Job) -> Scan {
   var rng = random.new(1)
   spots = List.filled_by(job.places, _ => (rng.float(), rng.float()))
   counts = List.filled_by(
     job.places,
     _ => List.filled_by(job.periods, _ => job.events * rng.between(10, 30)),
   )
-  report = clusterscan.scan(
+  Scan {
     counts,
-    if job.allow_for is :both {
-      []
-    } else {
-      List.filled(job.places, List.filled(job.periods, 1.0))
-    },
-    (a, b) => (spots[a].0 - spots[b].0).hypot(spots[a].1 - spots[b].1),
-    job.limits,
-    edit rng,
-    job.simulations,
-    job.max_clusters,
-    job.allow_for,
-  )
-
-  if report.clusters.size < job.max_clusters { panic("the map has too few clusters for the job") }
-}
-
-// The large job gets three times what it should need. Its limit is
-// on CPU time, so that other work on the machine doesn't count against it.
-fn expect_growth(what: Str, small: Job, large: Job, factor: Int) {
-  start = Clock.monotonic()
-  run(small)
-  allowed = (Clock.monotonic() - start) * (3 * factor)
-  tasks.isolated(
-    limits: tasks.Limits { cpu: :total(allowed) },
-    () => run(large),
-  ) catch tasks.StopReport(_) {
-    Log.line("the time grows too fast with {what}")
-    panic("a scan took far longer than it should")
+    levels: List.filled(job.places, List.filled(job.periods, 1.0)),
+    spots,
+    limits: job.limits,
+    simulations: job.simulations,
+    max_clusters: job.max_clusters,
+    allow_for: job.allow_for,
   }
 }
 
+fn expect_growth(what: Str, small: Job, large: Job, factor: Int) {
+  found = draw(large).run_within(factor, draw(small), what).clusters
+  if found.size < large.max_clusters { panic("the map has too few clusters for the job") }
+}
+
 fn main() {
-  // An isolated call has one thread, so the small jobs are timed on one too.
-  cores.at_most(1)
   expect_growth("clusters", Job { max_clusters: 250 }, Job { max_clusters: 5000 }, 20)
   expect_growth("simulations", Job { simulations: 64 }, Job { simulations: 1024 }, 16)
 
