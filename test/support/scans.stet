@@ -1,7 +1,7 @@
 // Scans for the scripts to time. One is timed against another, so that no script depends on how
 // fast the machine is.
 
-import clusterscan { AllowFor, Limits, Report }
+import clusterscan { AllowFor, Cluster, Limits, Report }
 import cores
 import random
 import tasks
@@ -44,4 +44,22 @@ pub fn Scan.run_within(self, factor: Int, usual: Scan, what: Str) -> Report {
     Log.line("the time grows too fast with {what}")
     panic("a scan took far longer than it should")
   }
+}
+
+// Place `p` is at mile `p` of a road, and the levels are equal.
+pub fn on_a_road(places: Size, periods: Size, limits: Limits, count: fn(Int, Int) -> Int) -> Scan {
+  Scan {
+    counts: List.filled_by(
+      places,
+      place => List.filled_by(periods, period => count(place, period)),
+    ),
+    levels: List.filled(places, List.filled(periods, 1.0)),
+    spots: List.filled_by(places, place => (F64(place), 0.0)),
+    limits,
+  }
+}
+
+pub fn summary(cluster: Cluster) -> Text {
+  window = "{cluster.places} in {cluster.first_period} to {cluster.last_period}"
+  "{window}: {cluster.observed} for {cluster.expected.to_fixed(4)}, score {cluster.score.to_fixed(4)}"
 }
