@@ -284,6 +284,52 @@ test "simulated scores come up as often as they do over all possible maps, under
   expect scores.all(found => outcomes.any(((best, _)) => is_close(found, best)))
 }
 
+test "however long the history, simulated scores come up as often as over all possible maps" {
+  set_time_limit(120s)
+  seed = u64(each(0..12))
+  var rng = random.new(seed)
+  (place_count, recent) = (rng.between(2, 3), rng.between(1, 3))
+  period_count = recent + rng.between(1, 4)
+
+  // Each period has a scale of its own, and some cells before the last period expect nothing.
+  scales = List.filled_by(period_count, _ => rng.normal().exp())
+  expected = List.filled_by(place_count, _ => List.filled_by(period_count, period => {
+    if period < period_count - 1 and rng.chance(0.2) { return 0.0 }
+    scales[period] * (0.2 + rng.float())
+  }))
+
+  var cells = List.filled(place_count * period_count, 0)
+  cells[period_count - 1] = 1
+  for _ in 0..3 {
+    cells[rng.weighted(expected.flatten()) else panic("some level is positive")] += 1
+  }
+
+  world = World {
+    counts: expected.map(row => row.map(_ => 0)),
+    expected,
+    distances: List.filled_by(place_count, _ => List.filled_by(place_count, _ => rng.float())),
+    limits: Limits {
+      max_places: rng.between(1, 2),
+      min_periods: rng.between(1, recent),
+      max_periods: recent,
+      ongoing_only: true,
+      min_events: rng.between(1, 2),
+    },
+    allow_for: each(AllowFor.all),
+  }.with_cells(cells)
+
+  outcomes = world.every_map().map((map, chance) => (world.with_cells(map).best_score([]), chance))
+  scores = scan_world(world, seed, 4000).simulated_scores
+  for bar in Set.of(outcomes.map(((best, _)) => best.bits())).keys().map(F64.from_bits) {
+    exact = outcomes.sum(((best, chance)) => if best >= bar - 1e-9 { chance } else { 0.0 })
+
+    // A right simulation strays this far less than once in 5,000 seeds.
+    expect (F64(scores.count(best => best >= bar - 1e-9)) / 4000.0 - exact).abs() < 0.035
+  }
+
+  expect scores.all(found => outcomes.any(((best, _)) => is_close(found, best)))
+}
+
 test "a lone event is no surprise, since every simulated map ties with it" {
   var rng = random.new(2)
   levels = List.filled(7, List.filled(3, 0.1))

@@ -162,5 +162,41 @@ pub fn World.best_score(self, taken: [Window]) -> F64 {
   free.map(window => @score(window)).max() else 0.0
 }
 
+// Every map that chance could give, as its cells and its chance. The events land one at a time.
+pub fn World.every_map(self) -> Map<List<Int>, F64> {
+  width = @counts[0].size
+  observed = @counts.flatten()
+  var maps = Map.of_pairs([(List.filled(observed.size, 0), 1.0)])
+  for home, count in observed {
+    for _ in 0..count {
+      var next = Map<List<Int>, F64>()
+      for cells, chance in maps {
+        so_far = @with_cells(cells)
+        odds = List.filled_by(cells.size, cell => {
+          (place, period) = (cell / width, cell % width)
+          left_to_deal = F64(@events_in_period(period) - so_far.events_in_period(period))
+          match @allow_for {
+            :nothing => @expected[place][period]
+            :places => if place == home / width { @expected[place][period] } else { 0.0 }
+            :periods => if period == home % width { @expected[place][period] } else { 0.0 }
+            :both => if place == home / width { left_to_deal } else { 0.0 }
+          }
+        })
+
+        for cell, part in odds {
+          if part == 0.0 { continue }
+          var landed = copy cells
+          landed[cell] += 1
+          next.get_or_insert(landed, 0.0) += chance * part / odds.sum()
+        }
+      }
+
+      maps = next
+    }
+  }
+
+  maps
+}
+
 // Allows for the rounding in this model's own sums and logs.
 pub fn is_close(a: F64, b: F64) -> Bool { (a - b).abs() <= 1e-7 + 1e-10 * b.abs() }

@@ -1,6 +1,7 @@
 // Checks that periods which no cluster can reach add nothing to the cost of a simulation.
 
-import clusterscan { Limits }
+import clusterscan { AllowFor, Limits }
+import random
 import ./support/scans { Scan, on_a_road, summary }
 
 // Place 7 has 15 extra events on the last day.
@@ -22,4 +23,40 @@ fn watch_ten_years() {
   if report.expected.any(row => row.size != 3650) { panic("the expected table lost some periods") }
 }
 
-fn main() { watch_ten_years() }
+// The same last periods cost as much to watch after any history, under any choice and limits.
+fn watch_any_map(allow_for: AllowFor, seed: u64) {
+  var rng = random.new(seed)
+  (places, recent) = (rng.between(20, 60), rng.between(1, 12))
+  limits = Limits {
+    max_places: rng.between(1, places),
+    min_periods: rng.between(1, recent),
+    max_periods: recent,
+    ongoing_only: true,
+    min_events: rng.between(1, 20),
+  }
+
+  (periods, most) = (recent + rng.between(200, 400), [1, 10, 1_000_000][rng.below(3)])
+  long = Scan {
+    counts: List.filled_by(places, _ => List.filled_by(periods, _ => rng.between(0, most))),
+    levels: List.filled_by(places, _ => List.filled_by(periods, _ => 0.5 + rng.float())),
+    spots: List.filled_by(places, _ => (rng.float(), rng.float())),
+    limits,
+    allow_for,
+  }
+
+  short = Scan {
+    ..long,
+    counts: long.counts.map(row => copy row.last_items(recent + 1)),
+    levels: long.levels.map(row => copy row.last_items(recent + 1)),
+  }
+
+  _ = long.run_within(2, short, "the history under {allow_for}, with seed {seed}")
+}
+
+fn main() {
+  for at, allow_for in AllowFor.all {
+    for round in 0..4 { watch_any_map(allow_for, u64(4 * at + round)) }
+  }
+
+  watch_ten_years()
+}
