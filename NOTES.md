@@ -4,7 +4,7 @@
 None.
 
 ## Rules that must always hold
-1. Every simulated map has exactly as many events as I observed. It has exactly my total for each place under Places or Both, and for each period under Periods or Both. Within those totals, its events are scattered in proportion to my expected levels, or under Both as if their periods were shuffled, with every shuffle equally likely.
+1. Every simulated map has exactly as many events as I observed. It has exactly my total for each place under Places or Both, and for each period under Periods or Both. Within those totals, its events are scattered in proportion to my expected levels, or under Both as if their periods were shuffled, with every shuffle equally likely. Periods that no cluster can reach count as one: a simulated map needn't say where or when their events fall, so long as it keeps those totals and each best score has the chance that it would on a whole map.
 2. No event is reported twice: two clusters never share a place in the same period.
 3. No cluster is larger than the limits that I set, or has fewer events than the least that I set.
 4. Each cluster is judged against the best score of each simulated map, found by the same search under the same limits, including the least number of events. A tie counts against it, and its probability is never zero.
@@ -12,6 +12,7 @@ None.
 6. Where nothing is going on but the differences that I allowed for, however large, a probability of 5% or less comes up no more than 5% of the time.
 7. The same data and random numbers give the same report, on any number of cores.
 8. What my choice holds fixed is never listed, not even through rounding: places over all of the periods, under Places or Both, and all of the places together, under Periods or Both.
+9. However long the history, a cluster's chance of arising by luck is that of the whole map, under every choice and limit.
 
 ## Other rules
 - Clusters "share no place and period" if they share no pair of a place and a period. So one place can be in two clusters at different times, and two clusters can run at the same time in different places.

@@ -1,6 +1,6 @@
 import random
 import ./internal/model { Window, World, is_close, random_world }
-import ./internal/redistribute { redistribute }
+import ./internal/replay { simulated_cells }
 
 fn miles_apart(a: Int, b: Int) -> F64 { F64(a - b).abs() }
 
@@ -122,11 +122,9 @@ test "ties go to fewer places, fewer periods, the lower center and then the earl
 test "each simulated map gets the model's search, under all of the caller's limits" (seed: u64) {
   var rng = random.new(seed), twin = random.new(seed)
   world = random_world(edit rng).with_any_least(edit rng)
-  map = Grid.new(world.counts, world.expected, world.allow_for)
   streams = twin.next()
   for index, best in scan_world(world, seed, rng.between(1, 20)).simulated_scores {
-    var stream = random.stream(streams, index)
-    expect is_close(best, world.with_cells(redistribute(map, edit stream)).best_score([]))
+    expect is_close(best, world.with_cells(simulated_cells(world, streams, index)).best_score([]))
   }
 }
 
@@ -148,10 +146,8 @@ test "every map that's as strong as a cluster counts against it, in any unit of 
     whole = sparse_world(edit rng).with_any_least(edit rng)
     unit = (10.0 * rng.normal()).exp()
     scaled = World { ..whole, expected: whole.expected.map(row => row.map(level => level * unit)) }
-    map = Grid.new(scaled.counts, scaled.expected, scaled.allow_for)
     rivals = List.filled_by(9, index => {
-      var stream = random.stream(streams, index)
-      whole.with_cells(redistribute(map, edit stream)).best_score([])
+      whole.with_cells(simulated_cells(scaled, streams, index)).best_score([])
     })
 
     for cluster in scan_world(scaled, seed, 9).clusters {
@@ -186,11 +182,9 @@ test "a simulated map gets exactly the best score that it would if it had been o
   var rng = random.new(seed), twin = random.new(seed)
   drawn = if rng.chance(0.5) { random_world(edit rng) } else { extreme_world(edit rng) }
   world = drawn.with_any_least(edit rng)
-  map = Grid.new(world.counts, world.expected, world.allow_for)
   streams = twin.next()
   for index, best in scan_world(world, seed, rng.between(1, 18)).simulated_scores {
-    var stream = random.stream(streams, index)
-    observed = scan_world(world.with_cells(redistribute(map, edit stream)), seed, 0)
+    observed = scan_world(world.with_cells(simulated_cells(world, streams, index)), seed, 0)
     expect best == (observed.clusters.first()?.score else 0.0)
   }
 }

@@ -3,11 +3,14 @@
 part proofs/grid
 
 import ./discs { are_distinct_places }
-import ./layout { cell_at, column_of, row_of, sum_by_index, sum_in_any_order }
+import ./layout {
+  cell_at, column_of, every_cell_has_a_place, is_pooled, pool_rows, rows_hold_their_cells, row_of,
+  sum_by_index, sum_in_any_order,
+}
 import ./problem { Cell, Problem }
 import ./weighing {
-  Weighing, are_checked, are_placed, balances_periods, balances_places, weigh_by_period,
-  weigh_by_place, weigh_by_totals, weigh_together,
+  Weighing, are_checked, are_placed, balances_periods, balances_places, pooling_keeps_events_placed,
+  pooling_keeps_the_balance, weigh_by_period, weigh_by_place, weigh_by_totals, weigh_together,
 }
 
 // Floats hold every whole number up to here.
@@ -190,6 +193,54 @@ pub fn Grid.new(
   Weighing { shares, weights, rate } = take weighing
   total = Total { events, weight: weights.sum(), rate }
   Grid { place_count, period_count, allow_for, counts: flat_counts, shares, weights, total }
+}
+
+// The same map with its first `early` periods added into one. Chance puts events in the later
+// periods just as it does on the whole map.
+pub fn Grid.pooled(self, early: Size) -> Grid {
+  require 1 <= early <= @period_count
+  claim result.is_pooling_of(self, early)
+
+  (height, width) = (@place_count, @period_count)
+  counts = pool_rows(@counts, height, width, early, cells => cells.sum())
+  weights = pool_rows(@weights, height, width, early, cells => cells.sum())
+  prove is_pooled(counts, @counts, height, width, early)
+  prove is_pooled(weights, @weights, height, width, early)
+  shares = @pooled_shares(early)
+
+  proof pooling_keeps_the_weighing(self, counts, shares, weights, early)
+  Grid {
+    place_count: height,
+    period_count: width - early + 1,
+    allow_for: @allow_for,
+    counts,
+    shares,
+    weights,
+    total: @total,
+  }
+}
+
+fn Grid.pooled_shares(self, early: Size) -> List<Int> {
+  proved require 1 <= early <= @period_count
+  claim @pools_shares_into(result, early)
+
+  match @allow_for {
+    :nothing | :places => pool_rows(@shares, @place_count, @period_count, early, each => each.sum())
+
+    // These can't be added, as each period's have their own scale. But the periods keep their
+    // totals, so where the early events land makes no difference to the later ones.
+    :periods | :both => pool_rows(@shares, @place_count, @period_count, early, _ => 1)
+  }
+}
+
+// Whether this is the whole map, with the counts and weights of its first `early` periods added up.
+pub spec fn Grid.is_pooling_of(self, whole: Grid, early: Int) -> Bool {
+  @place_count == whole.place_count
+    and @period_count == whole.period_count - early + 1
+    and @allow_for == whole.allow_for
+    and @total == whole.total
+    and is_pooled(@counts, whole.counts, whole.place_count, whole.period_count, early)
+    and is_pooled(@weights, whole.weights, whole.place_count, whole.period_count, early)
 }
 
 fn check_cell(cell: Cell, count: Int, level: F64) {

@@ -10,7 +10,7 @@ import ./grid { Grid, Tally, Total }
 import ./redistribute { keeps_totals, redistribute }
 import ./score { has_excess, score }
 import ./sieve { Sieve }
-import ./windows { Spans, Windows }
+import ./windows { Spans, Surroundings, Windows }
 
 const lane_count = 16
 
@@ -28,11 +28,39 @@ pub fn simulated_scores(grid: Grid, windows: Windows, map_count: Size, seed: u64
   require windows.around.size == grid.place_count, windows.spans.period_count == grid.period_count
   claim result.size == map_count
 
+  // Only the periods that no window reaches are pooled, and nothing else changes.
+  claim any simulate(map, centers, spans, _, _) returned best {
+    early = windows.spans.early_periods()
+    identical(best, result)
+      and (identical(map, grid) or map.is_pooling_of(grid, early))
+      and identical(centers, windows.around[..])
+      and identical(spans.limits, windows.spans.limits)
+  }
+
+  // No window reaches the early periods, so a map needn't say how its events fall among them.
+  early = windows.spans.early_periods()
+  if early > 1 {
+    simulate(grid.pooled(early), windows.around, windows.spans.pooled(), map_count, seed)
+  } else {
+    simulate(grid, windows.around, windows.spans, map_count, seed)
+  }
+}
+
+fn simulate(
+  grid: Grid,
+  centers: [Surroundings],
+  spans: Spans,
+  map_count: Size,
+  seed: u64,
+) -> List<F64> {
+  require centers.size == grid.place_count, spans.period_count == grid.period_count
+  claim result.size == map_count
+
   rough_weights = grid.weights.map(weight => grid.total.rough(weight))
   batches = parallel.filled_by(map_count.ceil_div(lane_count), batch => {
     first = batch * lane_count
     size = min(lane_count, map_count - first)
-    best_scores(simulate_batch(grid, seed, first, size), size, grid, rough_weights, windows)
+    best_scores(simulate_batch(grid, seed, first, size), size, grid, rough_weights, centers, spans)
   })
 
   List.filled_by(map_count, index => batches[index / lane_count][index % lane_count])
@@ -119,12 +147,13 @@ fn best_scores(
   size: Size,
   grid: Grid,
   rough_weights: [Int],
-  windows: Windows,
+  centers: [Surroundings],
+  spans: Spans,
 ) -> List<F64> {
   // Every map that's searched has exactly the observed number of events, and so does each of its
   // places or periods that's allowed for.
   proved require every lane in 0..size { holds_a_map(cells, lane, grid) }
-  proved require windows.fit(grid)
+  proved require centers.size == grid.place_count and spans.period_count == grid.period_count
   claim result.size == size
 
   var board = Leaderboard {
@@ -135,14 +164,12 @@ fn best_scores(
   }
 
   period_count = grid.period_count
-
-  // A search for ongoing clusters may never reach the early periods.
-  skipped = windows.spans.first_start(windows.spans.first_end())
+  skipped = spans.early_periods()
 
   // What the neighborhood holds before each period, apart from the skipped ones.
   var events_before = List.filled(period_count + 1, [0.0; lane_count])
   var weight_before = List.filled(period_count + 1, 0)
-  for around in windows.around {
+  for around in centers {
     events_before.fill([0.0; lane_count])
     weight_before.fill(0)
     var exact = ExactWeights { grid, nearest: around.nearest, skipped }
@@ -159,8 +186,8 @@ fn best_scores(
       }
 
       added = neighborhood.size
-      var end = windows.spans.first_end(), start = 0
-      while sift(board, events_before, weight_before, windows.spans, end, start) is some(span) {
+      var end = spans.first_end(), start = 0
+      while sift(board, events_before, weight_before, spans, end, start) is some(span) {
         weight = exact.weigh(added, span.start, span.end)
         board.offer(span.passed, events_before[span.start], events_before[span.end], weight)
         (end, start) = (span.end, span.start + 1)

@@ -1,4 +1,5 @@
 import ./model { is_close, random_world }
+import ./replay { simulated_cells }
 import ./windows { Limits }
 
 // Scores every window of one map, adding up its cells afresh each time.
@@ -37,7 +38,7 @@ test "each score is the model's best on that simulated map" (seed: u64) {
   windows =
     Windows.new(grid.place_count, grid.period_count, (a, b) => world.distances[a][b], world.limits)
   for index, best in simulated_scores(grid, windows, rng.between(1, 20), seed) {
-    expect is_close(best, world.with_cells(simulated_map(grid, seed, index)).best_score([]))
+    expect is_close(best, world.with_cells(simulated_cells(world, seed, index)).best_score([]))
   }
 }
 

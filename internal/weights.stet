@@ -38,6 +38,10 @@ pub fn apportion(events: Int, shares: [Int]) -> List<i128> {
   all_shares = shares.sum()
   if all_shares <= 0 { panic("where there are events, there's a share") }
 
+  // Dividing this first keeps each product within an i128, which is far faster to divide.
+  whole = events * event_weight
+  (per_share, left_over) = (whole.floor_div(all_shares), whole.floor_mod(all_shares))
+
   var weights = List<i128>(), shares_so_far = 0, weight_so_far: i128 = 0
   for at, share in shares {
     invariant if events >= 0 and shares.all(each => each >= 0) {
@@ -50,8 +54,7 @@ pub fn apportion(events: Int, shares: [Int]) -> List<i128> {
       < (weight_so_far + 1) * all_shares
 
     shares_so_far += share
-    through = (events * event_weight).mul_div(shares_so_far, all_shares, :floor)
-      else panic("a part of the weight fits")
+    through = per_share * shares_so_far + (left_over * shares_so_far).floor_div(all_shares)
     prove if events >= 0 and share >= 0 { through >= weight_so_far }
     weights.push(through - weight_so_far)
     weight_so_far = through

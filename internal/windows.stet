@@ -308,6 +308,14 @@ pub fn Spans.first_end(self) -> Int {
   if @limits.ongoing_only { @period_count } else { @limits.min_periods }
 }
 
+// How many periods are too early for any span. Only a search for ongoing clusters can have some.
+pub fn Spans.early_periods(self) -> Size { @first_start(@first_end()) }
+
+// The same spans, on a map whose early periods have been added into one.
+pub fn Spans.pooled(self) -> Spans {
+  Spans { ..self, period_count: @period_count - @early_periods() + 1 }
+}
+
 // The allowed starts for an end are `first_start(end)..=last_start(end)`.
 pub fn Spans.first_start(self, end: Size) -> Size { max(0, end - @limits.max_periods) }
 
