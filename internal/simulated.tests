@@ -1,5 +1,6 @@
 import ./model { is_close, random_world }
 import ./replay { simulated_cells }
+import ./grid { AllowFor }
 import ./windows { Limits }
 
 // Scores every window of one map, adding up its cells afresh each time.
@@ -57,5 +58,41 @@ test "the sieve and the lanes change no score, however many events there are" {
   expect simulated_scores(grid, windows, map_count, 7) == List.filled_by(
     map_count,
     index => plain_best_score(simulated_map(grid, 7, index), grid, windows),
+  )
+}
+
+// Such a map has many windows with the same events, which tie or differ only by rounding.
+test "a nearly empty map gets exactly its best score, however faint some levels are" (seed: u64) {
+  var rng = random.new(seed)
+  (place_count, period_count) = (rng.between(1, 7), rng.between(1, 8))
+  faint = [0.0, 1e-300, 1e-17, 1e-15, 1e-13, 1e-11, 1.0][rng.below(7)]
+  var levels = List.filled_by(place_count, _ => List.filled_by(period_count, _ => {
+    if rng.chance(0.7) { faint * rng.float() } else { rng.float() }
+  }))
+
+  var counts = List.filled(place_count, List.filled(period_count, 0))
+  for _ in 0..rng.between(1, 6) {
+    (place, period) = (rng.below(place_count), rng.below(period_count))
+    counts[place][period] += 1
+    levels[place][period] = 0.5 + rng.float()
+  }
+
+  min_periods = if rng.chance(0.5) { 1 } else { rng.between(1, period_count) }
+  ongoing_only = rng.chance(0.3)
+  limits = Limits {
+    max_places: rng.between(1, place_count),
+    min_periods,
+    max_periods: rng.between(if ongoing_only { period_count } else { min_periods }, period_count),
+    ongoing_only,
+    min_events: rng.between(1, 2),
+  }
+
+  miles = List.filled_by(place_count, _ => F64(rng.below(6)))
+  grid = Grid.new(counts, levels, AllowFor.all[rng.below(4)])
+  windows = Windows.new(place_count, period_count, (a, b) => (miles[a] - miles[b]).abs(), limits)
+  map_count = lane_count + 3
+  expect simulated_scores(grid, windows, map_count, seed) == List.filled_by(
+    map_count,
+    index => plain_best_score(simulated_map(grid, seed, index), grid, windows),
   )
 }
