@@ -3,6 +3,9 @@
 // Maps are searched in batches, side by side in the lanes of vectors. They share each window's
 // rough weight, and the few windows that get through a sieve are the only ones that are weighed
 // exactly and scored.
+//
+// A window that only pads a smaller one with empty cells can't score more, so it's passed over. On
+// a nearly empty map that's almost all of them, and too many tie for a sieve to help.
 
 import parallel
 import random
@@ -21,6 +24,13 @@ const sieve_growth = 1.05
 // A number of events for each map in a batch. Floats hold these exactly, since a grid has at most
 // 2^53, and they compare faster than Ints.
 type Lanes = [F64; lane_count]
+
+// Some of a batch's maps, with a bit for each lane.
+type LaneSet = u32
+
+// Padding a window with some fraction of the map's weight lowers its score by about that fraction,
+// or more. A score's rounding is under 2^-44 of it, so it can't make up for 2^-40.
+const faint_bits = 40
 
 // The best score of each simulated map. Each map has its own stream of random numbers, so the
 // scores don't depend on how the work is shared among lanes and cores.
@@ -115,6 +125,22 @@ fn fill_lane(edit cells: [Lanes], lane: Int, counts: [Int]) {
   for cell, count in counts { cells[cell][lane] = F64(count) }
 }
 
+// For each cell, the maps in which it's more than padding. Those are the ones where it has events,
+// or all of them if its weight is so faint that rounding could make a window score more with it.
+fn occupied_lanes(cells: [Lanes], grid: Grid) -> List<LaneSet> {
+  faint = grid.total.weight >> faint_bits
+  List.filled_by(cells.size, cell => {
+    if 0 < grid.weights[cell] <= faint { return LaneSet.max_value() }
+
+    var lanes: LaneSet = 0
+    for lane, events in cells[cell] {
+      lanes |= if events > 0.0 { u32(1) << lane } else { 0 }
+    }
+
+    lanes
+  })
+}
+
 // The best score so far in each of a batch's maps, and a sieve whose floor is above none of them.
 type Leaderboard { total: Total, size: Size, scores: Lanes, sieve: Sieve }
 
@@ -165,29 +191,39 @@ fn best_scores(
 
   period_count = grid.period_count
   skipped = spans.early_periods()
+  occupied = occupied_lanes(cells, grid)
 
   // What the neighborhood holds before each period, apart from the skipped ones.
   var events_before = List.filled(period_count + 1, [0.0; lane_count])
   var weight_before = List.filled(period_count + 1, 0)
+  var occupied_in = List.filled(period_count, LaneSet(0))
   for around in centers {
+    occupied_in.fill(0)
     events_before.fill([0.0; lane_count])
     weight_before.fill(0)
     var exact = ExactWeights { grid, nearest: around.nearest, skipped }
 
     var added = 0
     for neighborhood in around.neighborhoods {
+      // The maps in which this neighborhood does more than pad the one before it.
+      var grown: LaneSet = 0
       for place in around.nearest[added..neighborhood.size] {
-        add_place(
+        grown |= add_place(
           edit events_before[skipped + 1..],
           edit weight_before[skipped + 1..],
+          edit occupied_in[skipped..],
           cells.chunk(place, period_count)[skipped..],
           rough_weights.chunk(place, period_count)[skipped..],
+          occupied.chunk(place, period_count)[skipped..],
         )
       }
 
       added = neighborhood.size
+      if grown == 0 { continue }
+
       var end = spans.first_end(), start = 0
-      while sift(board, events_before, weight_before, spans, end, start) is some(span) {
+      while sift(board, events_before, weight_before, occupied_in, grown, spans, end, start)
+          is some(span) {
         weight = exact.weigh(added, span.start, span.end)
         board.offer(span.passed, events_before[span.start], events_before[span.end], weight)
         (end, start) = (span.end, span.start + 1)
@@ -198,28 +234,36 @@ fn best_scores(
   copy board.scores[..size]
 }
 
+// Returns the maps in which the place is more than padding.
 simd fn add_place(
   edit events_through: [Lanes],
   edit weight_through: [Int],
+  edit occupied_in: [LaneSet],
   events: [Lanes],
   weights: [Int],
-) {
+  occupied: [LaneSet],
+) -> LaneSet {
   require events_through.size == events.size,
     weight_through.size == events.size,
-    weights.size == events.size
+    occupied_in.size == events.size,
+    weights.size == events.size,
+    occupied.size == events.size
 
-  var events_so_far = [0.0; lane_count], weight_so_far = 0
+  var events_so_far = [0.0; lane_count], weight_so_far = 0, occupied_so_far: LaneSet = 0
   for period in 0..events.size {
     for lane in 0..lane_count { events_so_far[lane] += events[period][lane] }
     for lane in 0..lane_count { events_through[period][lane] += events_so_far[lane] }
     weight_so_far += weights[period]
     weight_through[period] += weight_so_far
+    occupied_so_far |= occupied[period]
+    occupied_in[period] |= occupied[period]
   }
+
+  occupied_so_far
 }
 
-// A span that has enough events and got through the sieve, in each map that has its bit set in
-// `passed`.
-data Sifted { start: Int, end: Int, passed: u32 }
+// A span that has enough events, isn't padded and got through the sieve, in each map of `passed`.
+data Sifted { start: Int, end: Int, passed: LaneSet }
 
 // Finds the next such span, going by end and then by start. The caller scores it, since that code
 // would slow this loop down even when it isn't run.
@@ -227,6 +271,8 @@ simd fn sift(
   board: Leaderboard,
   events_before: [Lanes],
   weight_before: [Int],
+  occupied_in: [LaneSet],
+  grown: LaneSet,
   spans: Spans,
   from_end: Int,
   from_start: Int,
@@ -244,7 +290,7 @@ simd fn sift(
       // This is faster than `max`, which has to look out for NaN.
       threshold = if too_weak > too_few { too_weak } else { too_few }
 
-      var passed: u32 = 0
+      var passed: LaneSet = 0
       for lane in 0..lane_count {
         events = events_before[end][lane] - events_before[start][lane]
         passed |= if events > threshold { u32(1) << lane } else { 0 }
@@ -252,7 +298,10 @@ simd fn sift(
 
       if passed == 0 { continue }
 
-      var contending: u32 = 0
+      passed &= grown & unpadded(occupied_in, spans, start, end)
+      if passed == 0 { continue }
+
+      var contending: LaneSet = 0
       for lane in 0..lane_count {
         events = events_before[end][lane] - events_before[start][lane]
         may_beat = board.sieve.may_beat(board.scores[lane], events, weight)
@@ -267,8 +316,24 @@ simd fn sift(
   none
 }
 
-// Scores one window in each map that has its bit set in `passed`.
-fn Leaderboard.offer(edit self, passed: u32, before_start: Lanes, before_end: Lanes, weight: i128) {
+// The maps in which a span can't lose an empty period at either end, and still be allowed.
+inline fn unpadded(occupied_in: [LaneSet], spans: Spans, start: Int, end: Int) -> LaneSet {
+  if start == spans.last_start(end) { return LaneSet.max_value() }
+  if spans.limits.ongoing_only {
+    occupied_in[start]
+  } else {
+    occupied_in[start] & occupied_in[end - 1]
+  }
+}
+
+// Scores one window in each map of `passed`.
+fn Leaderboard.offer(
+  edit self,
+  passed: LaneSet,
+  before_start: Lanes,
+  before_end: Lanes,
+  weight: i128,
+) {
   // Where the totals leave no window any excess, the floor stays at 0 and they all get this far.
   if @sieve.floor == 0.0 {
     var most = 0.0

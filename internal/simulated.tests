@@ -96,3 +96,50 @@ test "a nearly empty map gets exactly its best score, however faint some levels 
     index => plain_best_score(simulated_map(grid, seed, index), grid, windows),
   )
 }
+
+test "a window that rounding makes stronger with a faint cell isn't passed over" {
+  var rng = random.new(1), padded_wins = 0
+  for _ in 0..300 {
+    // The faint cell is in the next period, or in the next place.
+    (heavy, faint) = (0.1 + rng.float(), 3e-16 * rng.float())
+    grid = if rng.chance(0.5) {
+      Grid.new([[9, 0], [11, 0]], [[heavy, faint], [1.0, 0.0]])
+    } else {
+      Grid.new([[9], [0], [11]], [[heavy], [faint], [1.0]])
+    }
+
+    windows = Windows.new(grid.place_count, grid.period_count, (a, b) => F64(a + b), Limits {
+      max_places: 2,
+    })
+
+    cells = Windows.new(grid.place_count, grid.period_count, (a, b) => F64(a + b), Limits {
+      max_places: 1,
+      max_periods: 1,
+    })
+
+    for index, best in simulated_scores(grid, windows, 4, 7) {
+      map = simulated_map(grid, 7, index)
+      expect best == plain_best_score(map, grid, windows)
+      if best > plain_best_score(map, grid, cells) { padded_wins += 1 }
+    }
+  }
+
+  expect padded_wins > 10
+}
+
+test "padding that isn't faint never raises a score, at any magnitude" (seed: u64) {
+  var rng = random.new(seed)
+  for _ in 0..200 {
+    (events, weight) = (rng.between(1, 1 << rng.below(54)), rng.between(1 << 60, 1 << 61))
+    total = Total { events, weight, rate: Tally { events, weight } }
+    padding = (weight >> faint_bits) + 1
+    part = rng.between(1, (weight - padding) >> rng.below(60))
+    fair = Int(i128(events) * part / weight)
+    window = Tally {
+      events: rng.between(fair, fair + ((events - fair) >> rng.below(54))),
+      weight: part,
+    }
+
+    expect score(Tally { ..window, weight: part + padding }, total) <= score(window, total)
+  }
+}
