@@ -1,5 +1,5 @@
 import random
-import ./model { Window, is_close, random_world }
+import ./model { Window, World, is_close, random_world }
 import ./windows { Limits }
 
 // Searches places that are a mile apart along a road.
@@ -58,4 +58,44 @@ test "each window is the model's strongest of those that are left" (seed: u64) {
   }
 
   expect world.best_score(taken) == 0.0
+}
+
+test "on a long map too, each window is the strongest that's left, and ties go by the rules" (
+  seed: u64,
+) {
+  var rng = random.new(seed)
+  (place_count, period_count) = (rng.between(1, 3), rng.between(10, 70))
+  counts = List.filled_by(place_count, _ => List.filled_by(period_count, _ => 2 * rng.below(2)))
+  min_periods = if rng.chance(0.6) { 1 } else { rng.between(1, period_count) }
+  limits = Limits {
+    max_places: rng.between(1, 3),
+    min_periods,
+    max_periods: min_periods + rng.below(1 << rng.below(6)),
+    ongoing_only: rng.chance(0.2),
+    min_events: rng.between(1, 8),
+  }
+
+  distances = List.filled_by(place_count, _ => List.filled_by(place_count, _ => rng.float()))
+  world = World { counts, expected: even(counts), distances, limits }
+  grid = Grid.new(counts, world.expected)
+
+  // The package's own score is used here, so that the same windows tie.
+  var ranked = List<(F64, Int, Int, Int, Int, Window)>()
+  for center in 0..place_count {
+    for window in world.windows_around(center) {
+      weight = grid.weights[0] * window.places.size * window.length()
+      strength = score(Tally { events: world.observed_in(window), weight }, grid.total)
+      if strength > 0.0 {
+        ranked.push((-strength, window.places.size, window.length(), center, window.first, window))
+      }
+    }
+  }
+
+  var taken = List<Window>()
+  for entry in ranked.sorted_by(each => (each.0, each.1, each.2, each.3, each.4)) {
+    if not taken.any(other => entry.5.overlaps(other)) { taken.push(entry.5) }
+  }
+
+  windows = Windows.new(place_count, period_count, (a, b) => distances[a][b], limits)
+  expect strongest(grid, windows, 999).map(candidate => candidate.window()) == taken
 }

@@ -1,6 +1,7 @@
 // Checks that each cluster costs only what's around it, however large the map.
 
-import clusterscan { Limits }
+import clusterscan { AllowFor, Limits }
+import random
 import ./support/scans { Scan, on_a_road }
 
 fn list_a_checkerboard() {
@@ -22,4 +23,31 @@ fn list_a_checkerboard() {
   }
 }
 
-fn main() { list_a_checkerboard() }
+// Listing all of a map's clusters costs a few searches of it, whichever way the map is large.
+fn list_any_map(places: Size, periods: Size, limits: Limits, seed: u64) {
+  var rng = random.new(seed)
+  most = [1, 6, 1000][rng.below(3)]
+  ten = Scan {
+    counts: List.filled_by(places, _ => List.filled_by(periods, _ => rng.between(0, most))),
+    levels: List.filled(places, List.filled(periods, 1.0)),
+    spots: List.filled_by(places, _ => (rng.float(), rng.float())),
+    limits,
+    simulations: 0,
+    allow_for: AllowFor.all[rng.below(4)],
+  }
+
+  what = "the clusters of {places} places and {periods} periods, with seed {seed}"
+  _ = Scan { ..ten, max_clusters: places * periods }.run_within(4, ten, what)
+}
+
+fn main() {
+  for round in 0..3 {
+    seed = u64(round)
+    list_any_map(4, 20_000, Limits { max_places: 3, max_periods: 4 }, seed)
+    list_any_map(3000, 40, Limits { max_places: 5, max_radius: 0.03, max_periods: 4 }, seed)
+    list_any_map(4, 1000, Limits { max_places: 3 }, seed)
+    list_any_map(500, 1000, Limits { max_places: 40, max_periods: 2, ongoing_only: true }, seed)
+  }
+
+  list_a_checkerboard()
+}
