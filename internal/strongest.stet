@@ -12,8 +12,8 @@ pub data Candidate {
   center: Size,
   places: List<Int>,
   radius: F64,
-  start: Int,
-  end: Int,
+  start: Size,
+  end: Size,
   tally: Tally,
   score: F64,
 }
@@ -113,6 +113,21 @@ fn Taken.overlaps(self, candidate: Candidate) -> Bool {
   false
 }
 
+// The windows around one center whose ends are in `first_end..=last_end`. Taking a window only
+// calls for another search of the sectors near it, however large the map is.
+data Sector { center: Size, first_end: Size, last_end: Size }
+
+fn Sector.is_on(self, windows: Windows) -> Bool {
+  @center < windows.around.size
+    and windows.spans.first_end() <= @first_end <= @last_end <= windows.spans.period_count
+}
+
+// A sector is as long as this many of the shortest spans.
+const spans_in_a_sector = 16
+
+// The strongest window that a sector had open when it was last searched.
+data Leader { sector: Sector, best: Candidate }
+
 // Returns the strongest window, then the strongest that doesn't overlap it, and so on.
 pub fn strongest(grid: Grid, windows: Windows, max_count: Size) -> List<Candidate> {
   require windows.around.size == grid.place_count, windows.spans.period_count == grid.period_count
@@ -132,25 +147,19 @@ pub fn strongest(grid: Grid, windows: Windows, max_count: Size) -> List<Candidat
     cells: List.filled(grid.place_count, List.filled(grid.period_count, false)),
   }
 
-  var leaders =
-    parallel.filled_by(grid.place_count, center => { best_around(center, grid, windows, taken) })
-
-  // A center's leader can only get weaker as windows are taken. So the centers don't need another
-  // search until the strongest leader of all turns out to overlap one.
+  // A sector's leader can only get weaker as windows are taken. So it doesn't need another search
+  // until it's the strongest leader of all, and turns out to overlap one.
+  var leaders = Heap<Leader>(), unsearched = all_sectors(windows)
   while taken.found.size < max_count {
-    // Even a leader that overlaps a taken window is a limit on what its center can still score.
-    invariant every center, leader in leaders { leads(leader, center, grid, windows, taken.found) }
+    // Even a leader that overlaps a taken window is a limit on what its sector can still score.
+    invariant cover(leaders.items(), unsearched, grid, windows, taken.found)
 
-    best = best_of(leaders)
-    proof the_best_leader_is_unbeaten(best, leaders, grid, windows, taken.found)
-    next = best else break
-    if taken.overlaps(next) {
-      leaders = parallel.map(leaders, leader => {
-        last = try leader
-        if taken.overlaps(last) { best_around(last.center, grid, windows, taken) } else { last }
-      })
-    } else {
-      taken.add(next)
+    add_leaders(edit leaders, unsearched, grid, windows, taken)
+    unsearched = remove_overlapping(edit leaders, taken)
+    if unsearched.is_empty() {
+      proof the_first_leader_is_unbeaten(leaders.items(), grid, windows, taken.found)
+      next = leaders.peek() else break
+      taken.add(next.best)
     }
   }
 
@@ -165,42 +174,122 @@ fn Candidate.is_beaten_by(self, rival_score: F64, place_count: Int, period_count
     or rival_score == @score and (place_count, period_count) < (@places.size, @end - @start)
 }
 
-fn best_of(leaders: [Candidate?]) -> Candidate? {
-  proved require every leader in leaders { leader is none or score_of(leader) > 0.0 }
-  claim every leader in leaders { score_of(leader) <= score_of(result) }
-  claim result is none or any leader in leaders { identical(leader, result) }
-
-  var best: Candidate? = none
-  for leader in leaders {
-    rival = leader else continue
-    if best is some(held)
-        and not held.is_beaten_by(rival.score, rival.places.size, rival.end - rival.start) {
-      continue
-    }
-
-    best = rival
-  }
-
-  best
+// After the same rules, the lower center comes first, and then the earlier span.
+fn comes_first(a: Leader, b: Leader) -> Bool {
+  a.best.score > b.best.score
+    or a.best.score == b.best.score and a.best.tie_key() < b.best.tie_key()
 }
 
-// What a neighborhood holds in all the periods before some period.
+fn Candidate.tie_key(self) -> (Int, Int, Int, Int) {
+  (@places.size, @end - @start, @center, @start)
+}
+
+fn all_sectors(windows: Windows) -> List<Sector> {
+  claim every sector in result { sector.is_on(windows) }
+  claim every center in 0..windows.around.size {
+    every end in windows.spans.first_end()..=windows.spans.period_count {
+      has_end(result, center, end)
+    }
+  }
+
+  spans = windows.spans
+  length = spans_in_a_sector * spans.limits.min_periods
+  var sectors = List<Sector>()
+  for center in 0..windows.around.size {
+    var first_end = spans.first_end()
+    while first_end <= spans.period_count {
+      invariant every end in spans.first_end()..first_end { has_end(sectors, center, end) }
+
+      last_end = min(first_end + length - 1, spans.period_count)
+      sectors.push(Sector { center, first_end, last_end })
+      first_end = last_end + 1
+    }
+  }
+
+  sectors
+}
+
+fn add_leaders(
+  edit leaders: Heap<Leader>,
+  sectors: [Sector],
+  grid: Grid,
+  windows: Windows,
+  taken: Taken,
+) {
+  proved require windows.fit(grid) and cover(leaders.items(), sectors, grid, windows, taken.found)
+  claim cover(leaders.items(), [], grid, windows, taken.found)
+
+  found = parallel.map(sectors, sector => best_in(sector, grid, windows, taken))
+  prove every at, best in found { leads(best, sectors[at], grid, windows, taken.found) }
+  for at, best in found {
+    invariant cover(leaders.items(), sectors[at..], grid, windows, taken.found)
+
+    spec before = leaders.items()
+    if best is some(held) {
+      add_leader(edit leaders, Leader { sector: sectors[at], best: held })
+    }
+
+    proof a_search_keeps_the_cover(
+      before,
+      leaders.items(),
+      best,
+      sectors[at..],
+      grid,
+      windows,
+      taken.found,
+    )
+  }
+}
+
+fn add_leader(edit leaders: Heap<Leader>, take leader: Leader) {
+  proved require are_ranked(leaders.items()) and leader.best.score > 0.0
+  claim are_ranked(leaders.items())
+    and is_permutation(leaders.items(), (old leaders).items() + [old leader])
+
+  proof leaders_can_be_ordered(leaders.items() + [leader])
+  leaders.push(leader, comes_first)
+}
+
+// Removes leaders until the first overlaps nothing, and returns their sectors.
+fn remove_overlapping(edit leaders: Heap<Leader>, taken: Taken) -> List<Sector> {
+  proved require are_ranked(leaders.items())
+  claim are_ranked(leaders.items()) and are_split((old leaders).items(), leaders.items(), result)
+  claim if leaders.size > 0 {
+    every other in taken.found { not share_a_cell(leaders.items()[0].best, other) }
+  }
+
+  var sectors = List<Sector>()
+  while leaders.peek() is some(first) and taken.overlaps(first.best) {
+    invariant are_ranked(leaders.items())
+      and are_split((old leaders).items(), leaders.items(), sectors)
+
+    sectors.push(first.sector)
+    proof leaders_can_be_ordered(leaders.items())
+    leaders.pop(comes_first)
+  }
+
+  sectors
+}
+
+// What a neighborhood holds from some period, the `origin`, up to a later one.
 data Running { events: Int = 0, weight: i128 = 0, taken_cells: Int = 0 }
 
-// The strongest window around one center that overlaps none of those taken.
-fn best_around(center: Size, grid: Grid, windows: Windows, taken: Taken) -> Candidate? {
+// The strongest window in one sector that overlaps none of those taken.
+fn best_in(sector: Sector, grid: Grid, windows: Windows, taken: Taken) -> Candidate? {
   // As a `proved require`, this fails in the proof of the parallel loop that calls it.
   require windows.around.size == grid.place_count, windows.spans.period_count == grid.period_count
-  claim leads(result, center, grid, windows, taken.found)
+  require sector.is_on(windows)
+  claim leads(result, sector, grid, windows, taken.found)
 
-  around = windows.around[center]
-  var before = List.filled(grid.period_count + 1, Running {})
+  around = windows.around[sector.center]
+  origin = windows.spans.first_start(sector.first_end)
+  var before = List.filled(sector.last_end - origin + 1, Running {})
   var best: Candidate? = none, added = 0
   for done, neighborhood in around.neighborhoods {
     invariant added == if done == 0 { 0 } else { around.neighborhoods[done - 1].size }
 
     invariant every rival: Candidate {
-      if rival.center == center
+      if sector.holds(rival)
           and rival.places.size <= added
           and rival.is_open(grid, windows, taken.found) {
         not (rival.score > score_of(best))
@@ -209,65 +298,85 @@ fn best_around(center: Size, grid: Grid, windows: Windows, taken: Taken) -> Cand
 
     for at, place in around.nearest[added..neighborhood.size] {
       // The totals are those of the places that have been added so far.
-      invariant are_running_totals(before, around.nearest[..added + at], grid)
+      invariant are_running_totals(before, origin, around.nearest[..added + at], grid)
 
-      add_place(edit before, place, grid, taken)
+      add_place(edit before, origin, place, grid, taken)
     }
 
     added = neighborhood.size
-    try_spans(edit best, center, neighborhood, before, grid, windows)
-    proof open_rivals_were_tried(score_of(best), center, added, before, grid, windows, taken.found)
+    try_spans(edit best, sector, neighborhood, before, origin, grid, windows)
+    proof open_rivals_were_tried(
+      score_of(best),
+      sector,
+      added,
+      before,
+      origin,
+      grid,
+      windows,
+      taken.found,
+    )
   }
 
   best
 }
 
-// Tries one neighborhood over every allowed span, and keeps any window that beats the best so far.
+// Tries one neighborhood over each of the sector's spans, and keeps any window that beats the best
+// so far.
 fn try_spans(
   edit best: Candidate?,
-  center: Size,
+  sector: Sector,
   neighborhood: Neighborhood,
   before: [Running],
+  origin: Size,
   grid: Grid,
   windows: Windows,
 ) {
-  proved require windows.fit(grid) and center < grid.place_count
-  proved require any each in windows.around[center].neighborhoods { identical(each, neighborhood) }
-  proved require are_running_totals(
-    before,
-    windows.around[center].nearest[..neighborhood.size],
-    grid,
-  )
-  proved require is_around(best, center, grid, windows)
-  claim is_around(best, center, grid, windows) and score_of(best) >= score_of(old best)
-  claim are_settled(score_of(best), before, before.size, windows.spans, grid.total)
+  spec around = windows.around[sector.center]
 
-  places = windows.around[center].nearest[..neighborhood.size]
+  proved require windows.fit(grid) and sector.is_on(windows)
+  proved require origin == windows.spans.first_start(sector.first_end)
+  proved require before.size == sector.last_end - origin + 1
+  proved require any each in around.neighborhoods { identical(each, neighborhood) }
+  proved require are_running_totals(before, origin, around.nearest[..neighborhood.size], grid)
+  proved require is_reportable(best, grid, windows)
+  claim is_reportable(best, grid, windows) and score_of(best) >= score_of(old best)
+  claim are_settled(
+    score_of(best),
+    before,
+    origin,
+    sector.first_end,
+    sector.last_end + 1,
+    windows.spans,
+    grid.total,
+  )
+
+  places = windows.around[sector.center].nearest[..neighborhood.size]
   spans = windows.spans
-  for end in spans.first_end()..spans.period_count + 1 {
-    invariant are_settled(score_of(best), before, end, spans, grid.total)
+  for end in sector.first_end..sector.last_end + 1 {
+    invariant are_settled(score_of(best), before, origin, sector.first_end, end, spans, grid.total)
 
     spec top = score_of(best)
     for start in spans.first_start(end)..spans.last_start(end) + 1 {
-      invariant is_around(best, center, grid, windows) and score_of(best) >= top
+      invariant is_reportable(best, grid, windows) and score_of(best) >= top
       invariant every earlier in 0..start {
         if allows(spans, earlier, end) {
-          is_settled(score_of(best), before, earlier, end, spans, grid.total)
+          is_settled(score_of(best), before, earlier - origin, end - origin, spans, grid.total)
         }
       }
 
-      if before[end].taken_cells > before[start].taken_cells { continue }
+      (at_start, at_end) = (before[start - origin], before[end - origin])
+      if at_end.taken_cells > at_start.taken_cells { continue }
 
       tally = Tally {
-        events: before[end].events - before[start].events,
-        weight: before[end].weight - before[start].weight,
+        events: at_end.events - at_start.events,
+        weight: at_end.weight - at_start.weight,
       }
 
       if tally.events < spans.limits.min_events { continue }
 
       // Both halves of the tally are differences of running totals.
-      proof span_sums_subtract(grid, grid.counts, places, start, end)
-      proof span_sums_subtract(grid, grid.weights, places, start, end)
+      proof span_sums_subtract(grid, grid.counts, places, origin, start, end)
+      proof span_sums_subtract(grid, grid.weights, places, origin, start, end)
       strength = score(tally, grid.total)
 
       // Put this way, not even a NaN could become the best, which nothing would then beat.
@@ -277,7 +386,7 @@ fn try_spans(
       }
 
       rival = Candidate {
-        center,
+        center: sector.center,
         places,
         radius: neighborhood.radius,
         start,
@@ -291,32 +400,35 @@ fn try_spans(
   }
 }
 
-fn add_place(edit before: [Running], place: Size, grid: Grid, taken: Taken) {
-  proved require place < grid.place_count and before.size == grid.period_count + 1
-  claim every end, running in before {
-    running.events == (old before)[end].events + grid.span_sum(grid.counts, place, 0, end)
-      and running.weight == (old before)[end].weight + grid.span_sum(grid.weights, place, 0, end)
+fn add_place(edit before: [Running], origin: Size, place: Size, grid: Grid, taken: Taken) {
+  proved require place < grid.place_count and 1 <= before.size <= grid.period_count - origin + 1
+  claim every at, running in before {
+    running.events
+        == (old before)[at].events + grid.span_sum(grid.counts, place, origin, origin + at)
+      and running.weight
+        == (old before)[at].weight + grid.span_sum(grid.weights, place, origin, origin + at)
   }
 
-  claim every period in 0..grid.period_count {
-    taken_in(before, period) >= taken_in(old before, period)
-      and (taken_in(before, period) > taken_in(old before, period))
-        == is_taken(place, period, taken.found)
+  claim every at in 0..before.size - 1 {
+    taken_in(before, at) >= taken_in(old before, at)
+      and (taken_in(before, at) > taken_in(old before, at))
+        == is_taken(place, origin + at, taken.found)
   }
 
   var so_far = Running {}
-  for period in 0..grid.period_count {
-    invariant so_far.events == grid.span_sum(grid.counts, place, 0, period)
-    invariant so_far.weight == grid.span_sum(grid.weights, place, 0, period)
+  for at in 0..before.size - 1 {
+    invariant so_far.events == grid.span_sum(grid.counts, place, origin, origin + at)
+    invariant so_far.weight == grid.span_sum(grid.weights, place, origin, origin + at)
 
-    invariant so_far.taken_cells == before[period].taken_cells - (old before)[period].taken_cells
+    invariant so_far.taken_cells == before[at].taken_cells - (old before)[at].taken_cells
 
+    period = origin + at
     cell = place * grid.period_count + period
     so_far.events += grid.counts[cell]
     so_far.weight += grid.weights[cell]
     so_far.taken_cells += Int(taken.cells[place][period])
 
-    edit running = before[period + 1]
+    edit running = before[at + 1]
     running.events += so_far.events
     running.weight += so_far.weight
     running.taken_cells += so_far.taken_cells

@@ -6,32 +6,80 @@ spec fn score_of(leader: Candidate?) -> F64 {
   if leader is some(held) { held.score } else { 0.0 }
 }
 
-// If there's a leader, it's a window around this center that has a score.
-spec fn is_around(leader: Candidate?, center: Int, grid: Grid, windows: Windows) -> Bool {
-  if leader is some(held) {
-    held.center == center and held.score > 0.0 and held.is_valid(grid, windows)
-  }
+spec fn Sector.holds(self, window: Candidate) -> Bool {
+  window.center == @center and @first_end <= window.end <= @last_end
 }
 
-// No open window around the center scores more than its leader.
+// If there's a window, it's an allowed one that has a score.
+spec fn is_reportable(best: Candidate?, grid: Grid, windows: Windows) -> Bool {
+  if best is some(held) { held.score > 0.0 and held.is_valid(grid, windows) }
+}
+
+// No open window in the sector scores more than this one.
 spec fn leads(
-  leader: Candidate?,
-  center: Int,
+  best: Candidate?,
+  sector: Sector,
   grid: Grid,
   windows: Windows,
   taken: [Candidate],
 ) -> Bool {
-  is_around(leader, center, grid, windows) and every rival: Candidate {
-    not (rival.center == center
+  is_reportable(best, grid, windows) and every rival: Candidate {
+    not (sector.holds(rival)
       and rival.is_open(grid, windows, taken)
-      and rival.score > score_of(leader))
+      and rival.score > score_of(best))
   }
 }
 
-spec fn are_running_totals(before: [Running], places: [Int], grid: Grid) -> Bool {
-  before.size == grid.period_count + 1 and every end, running in before {
-    running.events == places.sum(place => grid.span_sum(grid.counts, place, 0, end))
-      and running.weight == places.sum(place => grid.span_sum(grid.weights, place, 0, end))
+spec fn has_end(sectors: [Sector], center: Int, end: Int) -> Bool {
+  any sector in sectors {
+    sector.center == center and sector.first_end <= end <= sector.last_end
+  }
+}
+
+// No score is NaN, so `comes_first` can order them.
+spec fn are_ranked(leaders: [Leader]) -> Bool {
+  is_heap(leaders, comes_first) and every leader in leaders { leader.best.score > 0.0 }
+}
+
+// Each of the leaders was either kept, or has its sector among the removed ones.
+spec fn are_split(leaders: [Leader], kept: [Leader], removed: [Sector]) -> Bool {
+  (every each in kept {
+    any leader in leaders { identical(leader, each) }
+  })
+    and (every sector in removed {
+      any leader in leaders { leader.sector == sector }
+    })
+    and every leader in leaders {
+      removed.has(leader.sector) or any each in kept { identical(each, leader) }
+    }
+}
+
+// Each open window with a score is in a sector that has a leader, or in one that's to be searched.
+spec fn cover(
+  leaders: [Leader],
+  unsearched: [Sector],
+  grid: Grid,
+  windows: Windows,
+  taken: [Candidate],
+) -> Bool {
+  are_ranked(leaders)
+    and (every leader in leaders {
+      leader.sector.is_on(windows) and leads(leader.best, leader.sector, grid, windows, taken)
+    })
+    and (every sector in unsearched { sector.is_on(windows) })
+    and every rival: Candidate {
+      if rival.is_open(grid, windows, taken) and rival.score > 0.0 {
+        (any leader in leaders { leader.sector.holds(rival) })
+          or has_end(unsearched, rival.center, rival.end)
+      }
+    }
+}
+
+spec fn are_running_totals(before: [Running], origin: Int, places: [Int], grid: Grid) -> Bool {
+  every at, running in before {
+    running.events == places.sum(place => grid.span_sum(grid.counts, place, origin, origin + at))
+      and running.weight
+        == places.sum(place => grid.span_sum(grid.weights, place, origin, origin + at))
   }
 }
 
@@ -41,20 +89,21 @@ spec fn is_taken(place: Int, period: Int, taken: [Candidate]) -> Bool {
   }
 }
 
-spec fn taken_in(before: [Running], period: Int) -> Int {
-  if 0 <= period < before.size - 1 {
-    before[period + 1].taken_cells - before[period].taken_cells
-  } else {
-    0
-  }
+spec fn taken_in(before: [Running], at: Int) -> Int {
+  if 0 <= at < before.size - 1 { before[at + 1].taken_cells - before[at].taken_cells } else { 0 }
 }
 
 // The count of taken cells never falls, and it only rises in a period where one of the places is
 // taken.
-spec fn counts_taken_cells(before: [Running], places: [Int], taken: [Candidate]) -> Bool {
-  every period in 0..before.size - 1 {
-    taken_in(before, period) >= 0
-      and (taken_in(before, period) > 0) == any place in places { is_taken(place, period, taken) }
+spec fn counts_taken_cells(
+  before: [Running],
+  origin: Int,
+  places: [Int],
+  taken: [Candidate],
+) -> Bool {
+  every at in 0..before.size - 1 {
+    taken_in(before, at) >= 0
+      and (taken_in(before, at) > 0) == any place in places { is_taken(place, origin + at, taken) }
   }
 }
 
@@ -65,7 +114,8 @@ spec fn allows(spans: Spans, start: Int, end: Int) -> Bool {
     and (not spans.limits.ongoing_only or end == spans.period_count)
 }
 
-// The span has a taken cell or too few events, or it scores no more than `top`.
+// The span has a taken cell or too few events, or it scores no more than `top`. Its start and end
+// count from the origin.
 spec fn is_settled(
   top: F64,
   before: [Running],
@@ -84,82 +134,145 @@ spec fn is_settled(
     })
 }
 
-// Every allowed span whose end is below `next_end` is settled.
+// Every allowed span whose end is in `first_end..next_end` is settled.
 spec fn are_settled(
   top: F64,
   before: [Running],
+  origin: Int,
+  first_end: Int,
   next_end: Int,
   spans: Spans,
   total: Total,
 ) -> Bool {
-  every end in 0..next_end {
+  every end in first_end..next_end {
     every start in 0..end {
-      if allows(spans, start, end) { is_settled(top, before, start, end, spans, total) }
+      if allows(spans, start, end) {
+        is_settled(top, before, start - origin, end - origin, spans, total)
+      }
     }
   }
 }
 
-proof fn span_sums_subtract(grid: Grid, cells: [Int], places: [Int], start: Int, end: Int) {
-  require cells.size == grid.place_count * grid.period_count, 0 <= start <= end <= grid.period_count
+proof fn span_sums_subtract(
+  grid: Grid,
+  cells: [Int],
+  places: [Int],
+  origin: Int,
+  start: Int,
+  end: Int,
+) {
+  require cells.size == grid.place_count * grid.period_count,
+    0 <= origin <= start <= end <= grid.period_count
   require every place in places { 0 <= place < grid.place_count }
   claim places.sum(place => grid.span_sum(cells, place, start, end))
-    == places.sum(place => grid.span_sum(cells, place, 0, end))
-      - places.sum(place => grid.span_sum(cells, place, 0, start))
+    == places.sum(place => grid.span_sum(cells, place, origin, end))
+      - places.sum(place => grid.span_sum(cells, place, origin, start))
 
   prove every place in places {
     grid.span_sum(cells, place, start, end)
-      == grid.span_sum(cells, place, 0, end) - grid.span_sum(cells, place, 0, start)
+      == grid.span_sum(cells, place, origin, end) - grid.span_sum(cells, place, origin, start)
   }
 }
 
-proof fn the_best_leader_is_unbeaten(
+proof fn leaders_can_be_ordered(leaders: [Leader]) {
+  require every leader in leaders { leader.best.score > 0.0 }
+  claim is_strict_weak_order(leaders, comes_first)
+}
+
+// The first unsearched sector has been searched, and has a leader now if anything was found there.
+proof fn a_search_keeps_the_cover(
+  before: [Leader],
+  after: [Leader],
   best: Candidate?,
-  leaders: [Candidate?],
+  unsearched: [Sector],
   grid: Grid,
   windows: Windows,
   taken: [Candidate],
 ) {
-  require leaders.size == windows.around.size
-  require every center, leader in leaders { leads(leader, center, grid, windows, taken) }
-  require every leader in leaders { score_of(leader) <= score_of(best) }
-  claim is_unbeaten(score_of(best), grid, windows, taken)
-
-  prove every rival: Candidate {
-    if rival.is_open(grid, windows, taken) {
-      rival.center < leaders.size
-        and leads(leaders[rival.center], rival.center, grid, windows, taken)
-        and not (rival.score > score_of(best))
-    }
+  require cover(before, unsearched, grid, windows, taken), unsearched.size > 0
+  require leads(best, unsearched[0], grid, windows, taken), are_ranked(after)
+  require if best is some(held) {
+    is_permutation(after, before + [Leader { sector: unsearched[0], best: held }])
+  } else {
+    identical(after, before)
   }
+
+  claim cover(after, unsearched[1..], grid, windows, taken)
+
+  if best is some(held) {
+    permutation_has_same_items(after, before + [Leader { sector: unsearched[0], best: held }])
+  }
+}
+
+proof fn the_first_leader_is_unbeaten(
+  leaders: [Leader],
+  grid: Grid,
+  windows: Windows,
+  taken: [Candidate],
+) {
+  require cover(leaders, [], grid, windows, taken)
+  claim is_unbeaten(
+    if leaders.size == 0 { 0.0 } else { leaders[0].best.score },
+    grid,
+    windows,
+    taken,
+  )
+
+  leaders_can_be_ordered(leaders)
+  heap_root_is_minimum(leaders, comes_first)
+  prove every leader in leaders { leader.best.score <= leaders[0].best.score }
 }
 
 proof fn open_rivals_were_tried(
   top: F64,
-  center: Int,
+  sector: Sector,
   size: Int,
   before: [Running],
+  origin: Int,
   grid: Grid,
   windows: Windows,
   taken: [Candidate],
 ) {
-  require windows.fit(grid),
-    0 <= center < windows.around.size,
-    0 <= size <= windows.around[center].nearest.size
-  require are_running_totals(before, windows.around[center].nearest[..size], grid)
-  require counts_taken_cells(before, windows.around[center].nearest[..size], taken)
-  require are_settled(top, before, before.size, windows.spans, grid.total)
+  spec nearest = windows.around[sector.center].nearest
+
+  require windows.fit(grid), sector.is_on(windows), 0 <= size <= nearest.size
+  require origin == windows.spans.first_start(sector.first_end)
+  require before.size == sector.last_end - origin + 1
+  require are_running_totals(before, origin, nearest[..size], grid)
+  require counts_taken_cells(before, origin, nearest[..size], taken)
+  require are_settled(
+    top,
+    before,
+    origin,
+    sector.first_end,
+    sector.last_end + 1,
+    windows.spans,
+    grid.total,
+  )
+
   claim every rival: Candidate {
-    if rival.center == center
-        and rival.places.size == size
-        and rival.is_open(grid, windows, taken) {
+    if sector.holds(rival) and rival.places.size == size and rival.is_open(grid, windows, taken) {
       not (rival.score > top)
     }
   } by {
     // The rival is this neighborhood over an allowed span with no taken cell, so it was scored.
-    prove rival.places == windows.around[center].nearest[..size]
-      and allows(windows.spans, rival.start, rival.end)
-    prove every period in rival.start..rival.end { taken_in(before, period) == 0 }
-    span_sums_subtract(grid, grid.weights, rival.places, rival.start, rival.end)
-    prove is_settled(top, before, rival.start, rival.end, windows.spans, grid.total)
+    prove rival.places == nearest[..size] and allows(windows.spans, rival.start, rival.end)
+    prove origin <= rival.start
+    prove every at in rival.start - origin..rival.end - origin { taken_in(before, at) == 0 }
+    prove before[rival.end - origin].taken_cells == before[rival.start - origin].taken_cells
+    span_sums_subtract(grid, grid.counts, rival.places, origin, rival.start, rival.end)
+    span_sums_subtract(grid, grid.weights, rival.places, origin, rival.start, rival.end)
+    prove rival.tally.events
+      == before[rival.end - origin].events - before[rival.start - origin].events
+    prove rival.tally.weight
+      == before[rival.end - origin].weight - before[rival.start - origin].weight
+    prove is_settled(
+      top,
+      before,
+      rival.start - origin,
+      rival.end - origin,
+      windows.spans,
+      grid.total,
+    )
   }
 }
