@@ -55,3 +55,26 @@ test "silent places raise alarms elsewhere, unless their levels are zero" {
   expect on_the_road(counts, levels, mileposts(20), 5, allow_for)
     .all(found => found.probability == 1.0)
 }
+
+test "places at one spot are scanned alone if they can't all fit, unless they're added into one" {
+  set_time_limit(120s)
+  counts: List<List<Int>> = List.filled_by(100, place => [if place <= 10 { 16 } else { 10 }])
+  levels = List.filled(100, List.filled(1, 1.0))
+  miles = List.filled(10, 0.0) + mileposts(90)
+
+  together = on_the_road(counts, levels, miles, 11)
+  expect together.map(summary)
+    == ["[0, 1, 2, 3, 4, 5, 6, 7, 8, 9, 10] in 0 to 0: 176 for 117.26, score 14.5890"]
+  expect together[0].probability == 0.001
+
+  alone = on_the_road(counts, levels, miles, 10)
+  expect alone.map(summary)
+    == List.filled_by(10, place => "[{place}] in 0 to 0: 16 for 10.66, score 1.1710")
+  expect alone.all(found => found.probability > 0.99)
+
+  var added_counts = copy counts[10..], added_levels = copy levels[10..]
+  (added_counts[0], added_levels[0]) = ([176], [11.0])
+  added = on_the_road(added_counts, added_levels, mileposts(90), 10)
+  expect added.map(summary) == ["[0] in 0 to 0: 176 for 117.26, score 14.5890"]
+  expect added[0].probability == 0.001
+}
