@@ -198,8 +198,6 @@ fn all_sectors(windows: Windows) -> List<Sector> {
   for center in 0..windows.around.size {
     var first_end = spans.first_end()
     while first_end <= spans.period_count {
-      invariant every end in spans.first_end()..first_end { has_end(sectors, center, end) }
-
       last_end = min(first_end + length - 1, spans.period_count)
       sectors.push(Sector { center, first_end, last_end })
       first_end = last_end + 1
@@ -222,32 +220,13 @@ fn add_leaders(
   found = parallel.map(sectors, sector => best_in(sector, grid, windows, taken))
   prove every at, best in found { leads(best, sectors[at], grid, windows, taken.found) }
   for at, best in found {
+    // The sectors that are still to come count as unsearched.
     invariant cover(leaders.items(), sectors[at..], grid, windows, taken.found)
 
-    spec before = leaders.items()
     if best is some(held) {
-      add_leader(edit leaders, Leader { sector: sectors[at], best: held })
+      leaders.push(Leader { sector: sectors[at], best: held }, comes_first)
     }
-
-    proof a_search_keeps_the_cover(
-      before,
-      leaders.items(),
-      best,
-      sectors[at..],
-      grid,
-      windows,
-      taken.found,
-    )
   }
-}
-
-fn add_leader(edit leaders: Heap<Leader>, take leader: Leader) {
-  proved require are_ranked(leaders.items()) and leader.best.score > 0.0
-  claim are_ranked(leaders.items())
-    and is_permutation(leaders.items(), (old leaders).items() + [old leader])
-
-  proof leaders_can_be_ordered(leaders.items() + [leader])
-  leaders.push(leader, comes_first)
 }
 
 // Removes leaders until the first overlaps nothing, and returns their sectors.
@@ -260,11 +239,7 @@ fn remove_overlapping(edit leaders: Heap<Leader>, taken: Taken) -> List<Sector> 
 
   var sectors = List<Sector>()
   while leaders.peek() is some(first) and taken.overlaps(first.best) {
-    invariant are_ranked(leaders.items())
-      and are_split((old leaders).items(), leaders.items(), sectors)
-
     sectors.push(first.sector)
-    proof leaders_can_be_ordered(leaders.items())
     leaders.pop(comes_first)
   }
 

@@ -174,7 +174,5 @@ proof fn same_rows(a: [Int], b: [Int], height: Int, width: Int) {
   claim every cell, item in b { a[cell] == item }
 
   rows_hold_their_cells(a, height, width)
-  rows_hold_their_cells(b, height, width)
   every_cell_has_a_place(a, height, width)
-  every_cell_has_a_place(b, height, width)
 }

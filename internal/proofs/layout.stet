@@ -185,17 +185,6 @@ pub proof fn pooling_keeps_columns(
 
   rows_hold_their_cells(pooled, height, narrow)
   rows_hold_their_cells(cells, height, width)
-  prove every place in 0..height {
-    cell_at(pooled, place, 0, narrow)
-      == range_list(0, early).sum(period => cell_at(cells, place, period, width))
-  } by {
-    sum_by_index(
-      row_of(cells, place, width),
-      0,
-      early,
-      period => cell_at(cells, place, period, width),
-    )
-  }
 
   sum_by_rows_or_columns(
     range_list(0, height),

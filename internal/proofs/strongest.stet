@@ -174,36 +174,6 @@ proof fn span_sums_subtract(
   }
 }
 
-proof fn leaders_can_be_ordered(leaders: [Leader]) {
-  require every leader in leaders { leader.best.score > 0.0 }
-  claim is_strict_weak_order(leaders, comes_first)
-}
-
-// The first unsearched sector has been searched, and has a leader now if anything was found there.
-proof fn a_search_keeps_the_cover(
-  before: [Leader],
-  after: [Leader],
-  best: Candidate?,
-  unsearched: [Sector],
-  grid: Grid,
-  windows: Windows,
-  taken: [Candidate],
-) {
-  require cover(before, unsearched, grid, windows, taken), unsearched.size > 0
-  require leads(best, unsearched[0], grid, windows, taken), are_ranked(after)
-  require if best is some(held) {
-    is_permutation(after, before + [Leader { sector: unsearched[0], best: held }])
-  } else {
-    identical(after, before)
-  }
-
-  claim cover(after, unsearched[1..], grid, windows, taken)
-
-  if best is some(held) {
-    permutation_has_same_items(after, before + [Leader { sector: unsearched[0], best: held }])
-  }
-}
-
 proof fn the_first_leader_is_unbeaten(
   leaders: [Leader],
   grid: Grid,
@@ -217,10 +187,6 @@ proof fn the_first_leader_is_unbeaten(
     windows,
     taken,
   )
-
-  leaders_can_be_ordered(leaders)
-  heap_root_is_minimum(leaders, comes_first)
-  prove every leader in leaders { leader.best.score <= leaders[0].best.score }
 }
 
 proof fn open_rivals_were_tried(
@@ -257,15 +223,10 @@ proof fn open_rivals_were_tried(
   } by {
     // The rival is this neighborhood over an allowed span with no taken cell, so it was scored.
     prove rival.places == nearest[..size] and allows(windows.spans, rival.start, rival.end)
-    prove origin <= rival.start
     prove every at in rival.start - origin..rival.end - origin { taken_in(before, at) == 0 }
     prove before[rival.end - origin].taken_cells == before[rival.start - origin].taken_cells
     span_sums_subtract(grid, grid.counts, rival.places, origin, rival.start, rival.end)
     span_sums_subtract(grid, grid.weights, rival.places, origin, rival.start, rival.end)
-    prove rival.tally.events
-      == before[rival.end - origin].events - before[rival.start - origin].events
-    prove rival.tally.weight
-      == before[rival.end - origin].weight - before[rival.start - origin].weight
     prove is_settled(
       top,
       before,

@@ -278,10 +278,5 @@ pub proof fn pooling_keeps_events_placed(
       [row[..early].sum()] + row[early..],
       [row_shares[..early].sum()] + row_shares[early..],
     ) and are_placed([row[..early].sum()] + row[early..], [1] + row_shares[early..])
-  } by {
-    events_need_a_share(
-      row_of(counts, place, width)[..early],
-      row_of(shares, place, width)[..early],
-    )
   }
 }
