@@ -66,11 +66,10 @@ fn simulate(
   require centers.size == grid.place_count, spans.period_count == grid.period_count
   claim result.size == map_count
 
-  rough_weights = grid.weights.map(weight => grid.total.rough(weight))
   batches = parallel.filled_by(map_count.ceil_div(lane_count), batch => {
     first = batch * lane_count
     size = min(lane_count, map_count - first)
-    best_scores(simulate_batch(grid, seed, first, size), size, grid, rough_weights, centers, spans)
+    best_scores(simulate_batch(grid, seed, first, size), size, grid, centers, spans)
   })
 
   List.filled_by(map_count, index => batches[index / lane_count][index % lane_count])
@@ -125,20 +124,24 @@ fn fill_lane(edit cells: [Lanes], lane: Int, counts: [Int]) {
   for cell, count in counts { cells[cell][lane] = F64(count) }
 }
 
-// For each cell, the maps in which it's more than padding. Those are the ones where it has events,
-// or all of them if its weight is so faint that rounding could make a window score more with it.
-fn occupied_lanes(cells: [Lanes], grid: Grid) -> List<LaneSet> {
-  faint = grid.total.weight >> faint_bits
-  List.filled_by(cells.size, cell => {
-    if 0 < grid.weights[cell] <= faint { return LaneSet.max_value() }
+// A cell's rough weight, and the maps in which it's more than padding. They're kept together, since
+// another list would slow the search of a map with few periods.
+data Outline { weight: Int, occupied: LaneSet }
 
-    var lanes: LaneSet = 0
-    for lane, events in cells[cell] {
-      lanes |= if events > 0.0 { u32(1) << lane } else { 0 }
-    }
+// The same for a neighborhood at the end of a period: its rough weight so far, and the maps in
+// which that period is more than padding.
+data Boundary { weight_before: Int = 0, occupied: LaneSet = 0 }
 
-    lanes
-  })
+// A cell is more than padding where it has events, and in every map if its weight is so faint that
+// rounding could make a window score more with it.
+fn outline(events: Lanes, weight: i128, total: Total) -> Outline {
+  is_faint = 0 < weight <= total.weight >> faint_bits
+  var occupied: LaneSet = if is_faint { LaneSet.max_value() } else { 0 }
+  for lane in 0..lane_count {
+    occupied |= if events[lane] > 0.0 { u32(1) << lane } else { 0 }
+  }
+
+  Outline { weight: total.rough(weight), occupied }
 }
 
 // The best score so far in each of a batch's maps, and a sieve whose floor is above none of them.
@@ -168,11 +171,10 @@ fn ExactWeights.weigh(edit self, place_count: Size, start: Int, end: Int) -> i12
   @before[end] - @before[start]
 }
 
-fn best_scores(
+simd fn best_scores(
   cells: [Lanes],
   size: Size,
   grid: Grid,
-  rough_weights: [Int],
   centers: [Surroundings],
   spans: Spans,
 ) -> List<F64> {
@@ -191,16 +193,15 @@ fn best_scores(
 
   period_count = grid.period_count
   skipped = spans.early_periods()
-  occupied = occupied_lanes(cells, grid)
+  outlines =
+    List.filled_by(cells.size, cell => outline(cells[cell], grid.weights[cell], grid.total))
 
   // What the neighborhood holds before each period, apart from the skipped ones.
   var events_before = List.filled(period_count + 1, [0.0; lane_count])
-  var weight_before = List.filled(period_count + 1, 0)
-  var occupied_in = List.filled(period_count, LaneSet(0))
+  var boundaries = List.filled(period_count + 1, Boundary {})
   for around in centers {
-    occupied_in.fill(0)
     events_before.fill([0.0; lane_count])
-    weight_before.fill(0)
+    boundaries.fill(Boundary {})
     var exact = ExactWeights { grid, nearest: around.nearest, skipped }
 
     var added = 0
@@ -210,23 +211,21 @@ fn best_scores(
       for place in around.nearest[added..neighborhood.size] {
         grown |= add_place(
           edit events_before[skipped + 1..],
-          edit weight_before[skipped + 1..],
-          edit occupied_in[skipped..],
+          edit boundaries[skipped + 1..],
           cells.chunk(place, period_count)[skipped..],
-          rough_weights.chunk(place, period_count)[skipped..],
-          occupied.chunk(place, period_count)[skipped..],
+          outlines.chunk(place, period_count)[skipped..],
         )
       }
 
       added = neighborhood.size
       if grown == 0 { continue }
 
-      var end = spans.first_end(), start = 0
-      while sift(board, events_before, weight_before, occupied_in, grown, spans, end, start)
-          is some(span) {
+      // With the first call outside the loop, most neighborhoods never pay for setting it up.
+      var next = sift(board, events_before, boundaries, grown, spans, spans.first_end(), 0)
+      while next is some(span) {
         weight = exact.weigh(added, span.start, span.end)
         board.offer(span.passed, events_before[span.start], events_before[span.end], weight)
-        (end, start) = (span.end, span.start + 1)
+        next = sift(board, events_before, boundaries, grown, spans, span.end, span.start + 1)
       }
     }
   }
@@ -235,31 +234,27 @@ fn best_scores(
 }
 
 // Returns the maps in which the place is more than padding.
-simd fn add_place(
+inline fn add_place(
   edit events_through: [Lanes],
-  edit weight_through: [Int],
-  edit occupied_in: [LaneSet],
+  edit boundaries: [Boundary],
   events: [Lanes],
-  weights: [Int],
-  occupied: [LaneSet],
+  outlines: [Outline],
 ) -> LaneSet {
   require events_through.size == events.size,
-    weight_through.size == events.size,
-    occupied_in.size == events.size,
-    weights.size == events.size,
-    occupied.size == events.size
+    boundaries.size == events.size,
+    outlines.size == events.size
 
-  var events_so_far = [0.0; lane_count], weight_so_far = 0, occupied_so_far: LaneSet = 0
+  var events_so_far = [0.0; lane_count], weight_so_far = 0, occupied: LaneSet = 0
   for period in 0..events.size {
     for lane in 0..lane_count { events_so_far[lane] += events[period][lane] }
     for lane in 0..lane_count { events_through[period][lane] += events_so_far[lane] }
-    weight_so_far += weights[period]
-    weight_through[period] += weight_so_far
-    occupied_so_far |= occupied[period]
-    occupied_in[period] |= occupied[period]
+    weight_so_far += outlines[period].weight
+    boundaries[period].weight_before += weight_so_far
+    boundaries[period].occupied |= outlines[period].occupied
+    occupied |= outlines[period].occupied
   }
 
-  occupied_so_far
+  occupied
 }
 
 // A span that has enough events, isn't padded and got through the sieve, in each map of `passed`.
@@ -270,21 +265,20 @@ data Sifted { start: Int, end: Int, passed: LaneSet }
 simd fn sift(
   board: Leaderboard,
   events_before: [Lanes],
-  weight_before: [Int],
-  occupied_in: [LaneSet],
+  boundaries: [Boundary],
   grown: LaneSet,
   spans: Spans,
   from_end: Int,
   from_start: Int,
 ) -> Sifted? {
-  require weight_before.size == events_before.size
+  require boundaries.size == events_before.size
 
   // This is only rounded above 2^53, where it's still more than any window has.
   too_few = F64(spans.limits.min_events - 1)
   for end in from_end..events_before.size {
     first = max(spans.first_start(end), if end == from_end { from_start } else { 0 })
     for start in first..=spans.last_start(end) {
-      weight = weight_before[end] - weight_before[start]
+      weight = boundaries[end].weight_before - boundaries[start].weight_before
       too_weak = board.sieve.threshold(weight)
 
       // This is faster than `max`, which has to look out for NaN.
@@ -298,7 +292,7 @@ simd fn sift(
 
       if passed == 0 { continue }
 
-      passed &= grown & unpadded(occupied_in, spans, start, end)
+      passed &= grown & unpadded(boundaries, spans, start, end)
       if passed == 0 { continue }
 
       var contending: LaneSet = 0
@@ -317,12 +311,14 @@ simd fn sift(
 }
 
 // The maps in which a span can't lose an empty period at either end, and still be allowed.
-inline fn unpadded(occupied_in: [LaneSet], spans: Spans, start: Int, end: Int) -> LaneSet {
+inline fn unpadded(boundaries: [Boundary], spans: Spans, start: Int, end: Int) -> LaneSet {
   if start == spans.last_start(end) { return LaneSet.max_value() }
+
+  in_first_period = boundaries[start + 1].occupied
   if spans.limits.ongoing_only {
-    occupied_in[start]
+    in_first_period
   } else {
-    occupied_in[start] & occupied_in[end - 1]
+    in_first_period & boundaries[end].occupied
   }
 }
 
