@@ -1,7 +1,7 @@
 # Notes
 
 ## Open questions about the spec
-None.
+May a simulated score change in its last digit, for speed? A nearly empty map with many positive levels under 10^-12 of the total is still far slower than a busy one. Rounding decides among its windows, so skipping them could change a score by that much. I kept the scores exact, since a seed's report has to stay as it is.
 
 ## Rules that must always hold
 1. Every simulated map has exactly as many events as I observed. It has exactly my total for each place under Places or Both, and for each period under Periods or Both. Within those totals, its events are scattered in proportion to my expected levels, or under Both as if their periods were shuffled, with every shuffle equally likely. Periods that no cluster can reach count as one: a simulated map needn't say where or when their events fall, so long as it keeps those totals and each best score has the chance that it would on a whole map.
@@ -24,6 +24,7 @@ None.
 - Apart from rule 8, a cluster that only rounding makes is listed, with a probability of 1. Counts of 1, 2 and 3 against levels of 0.1, 0.2 and 0.3 give one with an excess of 10^-16.
 - Among equal scores, the cluster with fewer places wins, then the one with fewer periods, then the lower-numbered center, and then the earlier span. Rounding can tell scores apart that would be equal on paper, and the higher one then wins.
 - Places that are equally far from a center are listed in numerical order.
+- A scan simulates the periods that no cluster can reach as one. So where there are two or more of them, a seed's simulated scores are those of that shorter map.
 - A place's distance to itself is never asked for.
 - A center is a neighborhood by itself, even if other places are at distance zero from it.
 - A map with no events, or whose levels equal its counts, gives a report with no clusters.

@@ -233,7 +233,7 @@ fn Grid.pooled_shares(self, early: Size) -> List<Int> {
   }
 }
 
-// Whether this is the whole map, with the counts and weights of its first `early` periods added up.
+// Whether this is the whole map, with its first `early` periods added into one.
 pub spec fn Grid.is_pooling_of(self, whole: Grid, early: Int) -> Bool {
   @place_count == whole.place_count
     and @period_count == whole.period_count - early + 1
@@ -241,6 +241,7 @@ pub spec fn Grid.is_pooling_of(self, whole: Grid, early: Int) -> Bool {
     and @total == whole.total
     and is_pooled(@counts, whole.counts, whole.place_count, whole.period_count, early)
     and is_pooled(@weights, whole.weights, whole.place_count, whole.period_count, early)
+    and whole.pools_shares_into(@shares, early)
 }
 
 fn check_cell(cell: Cell, count: Int, level: F64) {

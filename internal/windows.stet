@@ -309,7 +309,13 @@ pub fn Spans.first_end(self) -> Int {
 }
 
 // How many periods are too early for any span. Only a search for ongoing clusters can have some.
-pub fn Spans.early_periods(self) -> Size { @first_start(@first_end()) }
+pub fn Spans.early_periods(self) -> Size {
+  claim if are_valid_limits(@limits, @period_count) {
+    result == if @limits.ongoing_only { max(0, @period_count - @limits.max_periods) } else { 0 }
+  }
+
+  @first_start(@first_end())
+}
 
 // The same spans, on a map whose early periods have been added into one.
 pub fn Spans.pooled(self) -> Spans {
