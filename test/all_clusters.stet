@@ -2,12 +2,12 @@
 
 import clusterscan { AllowFor, Limits }
 import random
-import ./support/scans { Scan, on_a_road }
+import ./support/scans { Scan, counts_by }
 
 fn list_a_checkerboard() {
-  limits = Limits { max_places: 1, max_radius: 0.0, max_periods: 1 }
   ten = Scan {
-    ..on_a_road(5000, 52, limits, (place, period) => (place + period) % 2),
+    counts: counts_by(5000, 52, (place, period) => (place + period) % 2),
+    limits: Limits { max_places: 1, max_radius: 0.0, max_periods: 1 },
     simulations: 16,
   }
 
@@ -28,8 +28,7 @@ fn list_any_map(places: Size, periods: Size, limits: Limits, seed: u64) {
   var rng = random.new(seed)
   most = [1, 6, 1000][rng.below(3)]
   ten = Scan {
-    counts: List.filled_by(places, _ => List.filled_by(periods, _ => rng.between(0, most))),
-    levels: List.filled(places, List.filled(periods, 1.0)),
+    counts: counts_by(places, periods, (_, _) => rng.between(0, most)),
     spots: List.filled_by(places, _ => (rng.float(), rng.float())),
     limits,
     simulations: 0,

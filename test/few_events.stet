@@ -2,12 +2,16 @@
 
 import clusterscan { AllowFor, Limits }
 import random
-import ./support/scans { Scan, on_a_road }
+import ./support/scans { Scan, counts_by }
 
 fn scan_two_returns(allow_for: AllowFor) {
-  limits = Limits { max_places: 25 }
-  busy = on_a_road(50, 52, limits, (place, period) => (place + period) % 7)
-  usual = Scan { ..busy, allow_for, simulations: 256 }
+  usual = Scan {
+    counts: counts_by(50, 52, (place, period) => (place + period) % 7),
+    limits: Limits { max_places: 25 },
+    simulations: 256,
+    allow_for,
+  }
+
   var counts = List.filled(50, List.filled(52, 0))
   (counts[15][16], counts[35][33]) = (1, 1)
 
@@ -32,7 +36,7 @@ fn scan_any_few(allow_for: AllowFor, seed: u64) {
 
   spread = [0.0, 0.5, 2.0][rng.below(3)]
   usual = Scan {
-    counts: List.filled_by(places, _ => List.filled_by(periods, _ => rng.below(7))),
+    counts: counts_by(places, periods, (_, _) => rng.below(7)),
     levels: List.filled_by(
       places,
       _ => List.filled_by(periods, _ => (spread * rng.normal()).exp()),

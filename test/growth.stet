@@ -2,7 +2,7 @@
 
 import clusterscan { AllowFor, Limits }
 import random
-import ./support/scans { Scan }
+import ./support/scans { Scan, counts_by }
 
 data Job {
   places: Size = 1000,
@@ -18,13 +18,8 @@ data Job {
 fn draw(job: Job) -> Scan {
   var rng = random.new(1)
   spots = List.filled_by(job.places, _ => (rng.float(), rng.float()))
-  counts = List.filled_by(
-    job.places,
-    _ => List.filled_by(job.periods, _ => job.events * rng.between(10, 30)),
-  )
   Scan {
-    counts,
-    levels: List.filled(job.places, List.filled(job.periods, 1.0)),
+    counts: counts_by(job.places, job.periods, (_, _) => job.events * rng.between(10, 30)),
     spots,
     limits: job.limits,
     simulations: job.simulations,

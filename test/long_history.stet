@@ -2,21 +2,21 @@
 
 import clusterscan { AllowFor, Limits }
 import random
-import ./support/scans { Scan, on_a_road, summary }
+import ./support/scans { Scan, counts_by, summaries }
 
 // Place 7 has 15 extra events on the last day.
 fn daily_watch(places: Size, days: Size) -> Scan {
-  limits = Limits { max_places: 10, max_periods: 7, ongoing_only: true }
-  on_a_road(places, days, limits, (place, day) => {
+  counts = counts_by(places, days, (place, day) => {
     (place + day) % 7 + if (place, day) == (7, days - 1) { 15 } else { 0 }
   })
+
+  Scan { counts, limits: Limits { max_places: 10, max_periods: 7, ongoing_only: true } }
 }
 
 fn watch_ten_years() {
   report = daily_watch(3000, 3650).run_within(2, daily_watch(3000, 7), "ten years of history")
-  top = report.clusters[0]
-  if summary(top) != "[7] in 3649 to 3649: 17 for 3.0000, score 15.4882"
-      or top.probability >= 0.02 {
+  if summaries(report)[0] != "[7] in 3649 to 3649: 17 for 3.0000, score 15.4882"
+      or report.clusters[0].probability >= 0.02 {
     panic("the outbreak wasn't found")
   }
 
@@ -36,9 +36,11 @@ fn watch_any_map(allow_for: AllowFor, seed: u64) {
   }
 
   (periods, most) = (recent + rng.between(200, 400), [1, 10, 1_000_000][rng.below(3)])
+  counts = counts_by(places, periods, (_, _) => rng.between(0, most))
+  levels = List.filled_by(places, _ => List.filled_by(periods, _ => 0.5 + rng.float()))
   long = Scan {
-    counts: List.filled_by(places, _ => List.filled_by(periods, _ => rng.between(0, most))),
-    levels: List.filled_by(places, _ => List.filled_by(periods, _ => 0.5 + rng.float())),
+    counts,
+    levels,
     spots: List.filled_by(places, _ => (rng.float(), rng.float())),
     limits,
     allow_for,
@@ -46,8 +48,8 @@ fn watch_any_map(allow_for: AllowFor, seed: u64) {
 
   short = Scan {
     ..long,
-    counts: long.counts.map(row => copy row.last_items(recent + 1)),
-    levels: long.levels.map(row => copy row.last_items(recent + 1)),
+    counts: counts.map(row => copy row.last_items(recent + 1)),
+    levels: levels.map(row => copy row.last_items(recent + 1)),
   }
 
   _ = long.run_within(2, short, "the history under {allow_for}, with seed {seed}")

@@ -1,29 +1,10 @@
 // What a caller sees when a scan allows for places or periods that differ throughout.
 
-import clusterscan { AllowFor, Cell, Cluster, Limits, Report, scan }
+import clusterscan { AllowFor, Cell, Cluster, Limits, scan }
 import random
 import sim
 import tasks
-
-const mileposts = [0.0, 1.0, 3.0, 7.0]
-
-fn miles_apart(a: Int, b: Int) -> F64 { (mileposts[a] - mileposts[b]).abs() }
-
-fn on_the_road(
-  allow_for: AllowFor,
-  counts: [List<Int>],
-  levels: [List<F64>],
-  limits: Limits = Limits { max_places: 1 },
-  simulations: Size = 0,
-) -> Report {
-  var rng = random.new(1)
-  scan(counts, levels, miles_apart, limits, edit rng, simulations, allow_for: allow_for)
-}
-
-fn summary(cluster: Cluster) -> Text {
-  window = "{cluster.places} in {cluster.first_period} to {cluster.last_period}"
-  "{window}: {cluster.observed} for {cluster.expected.to_fixed(2)}, score {cluster.score.to_fixed(4)}"
-}
+import /test/support/scans { Scan, miles_apart, summaries, uneven_road }
 
 const many = 20_000
 
@@ -40,16 +21,13 @@ fn are_close(table: [List<F64>], exact: [List<F64>]) -> Bool {
 
 test "a place that's bad throughout is a cluster, unless places are allowed for" {
   counts: List<List<Int>> = [[30, 30, 30], [10, 10, 10], [5, 5, 5]]
-  levels = List.filled(3, List.filled(3, 1.0))
-  limits = Limits { max_places: 2 }
-  plain = on_the_road(:nothing, counts, levels, limits)
+  town = Scan { counts, spots: uneven_road, limits: Limits { max_places: 2 } }
+  plain = town.run()
   expect plain.expected == List.filled(3, List.filled(3, 15.0))
-  expect plain.clusters.map(summary) == ["[0] in 0 to 2: 90 for 45.00, score 31.1916"]
+  expect summaries(plain) == ["[0] in 0 to 2: 90 for 45.0000, score 31.1916"]
 
-  for allowed in [
-    on_the_road(:places, counts, levels, limits),
-    on_the_road(:both, counts, [], limits),
-  ] {
+  for allow_for in [AllowFor.places, :both] {
+    allowed = Scan { ..town, allow_for }.run()
     expect allowed.expected == counts.map(row => row.map(count => F64(count)))
     expect allowed.clusters.is_empty()
   }
@@ -57,23 +35,30 @@ test "a place that's bad throughout is a cluster, unless places are allowed for"
 
 test "under places, only the ratios within each place matter" {
   (first, second) = each(([1.0, 3.0], [1.0, 1.0]), ([1e-200, 3e-200], [1e200, 1e200]))
-  report = on_the_road(:places, [[4, 0], [1, 3]], [first, second], simulations: many)
+  levels: List<List<F64>> = [first, second]
+  report = Scan { counts: [[4, 0], [1, 3]], levels, simulations: many, allow_for: :places }.run()
   expect are_close(report.expected, [[1.0, 3.0], [2.0, 2.0]])
-  expect report.clusters.map(summary)
-    == ["[0] in 0 to 0: 4 for 1.00, score 3.3067", "[1] in 1 to 1: 3 for 2.00, score 0.3048"]
+  expect summaries(report)
+    == ["[0] in 0 to 0: 4 for 1.0000, score 3.3067", "[1] in 1 to 1: 3 for 2.0000, score 0.3048"]
   expect has_odds(report.clusters[0], 1.0 / 256.0) and has_odds(report.clusters[1], 1481.0 / 2048.0)
 }
 
 test "under places, one period gives no clusters" {
-  expect on_the_road(:places, [[7], [1]], [[0.1], [0.3]], Limits { max_places: 2 }).clusters
-    .is_empty()
+  limits = Limits { max_places: 2 }
+  report = Scan { counts: [[7], [1]], levels: [[0.1], [0.3]], limits, allow_for: :places }.run()
+  expect report.clusters.is_empty()
 }
 
 test "a place with no events expects none, and can still be part of a cluster" {
   level = each(0.0, 5.0)
-  counts: List<List<Int>> = [[6, 0], [0, 0], [6, 0]]
-  report =
-    on_the_road(:places, counts, [[1.0, 1.0], [level, level], [1.0, 1.0]], Limits { max_places: 3 })
+  report = Scan {
+    counts: [[6, 0], [0, 0], [6, 0]],
+    levels: [[1.0, 1.0], [level, level], [1.0, 1.0]],
+    spots: uneven_road,
+    limits: Limits { max_places: 3 },
+    allow_for: :places,
+  }.run()
+
   expect report.expected == [[3.0, 3.0], [0.0, 0.0], [3.0, 3.0]]
   expect report.clusters.map(cluster => cluster.places) == [[0, 1, 2]]
 }
@@ -81,7 +66,7 @@ test "a place with no events expects none, and can still be part of a cluster" {
 test "a place with one event is measured as finely beside 2^53 others as by itself" {
   counts: List<List<Int>> = [[(1 << 53) - 2, 0, 0], [0, 1, 0], [1, 0, 0]]
   levels: List<List<F64>> = [[1.0, 0.0, 0.0], [0.1, 0.1, 0.1], [1e-300, 1.0, 1e-20]]
-  report = on_the_road(:places, counts, levels)
+  report = Scan { counts, levels, allow_for: :places }.run()
   expect are_close(report.expected[1..2], [List.filled(3, 1.0 / 3.0)])
 
   // A tiny level is rounded up, against its own place's total.
@@ -94,25 +79,23 @@ test "a place with one event is measured as finely beside 2^53 others as by itse
 test "under periods, each period's events are shared by its own levels" {
   (small, large) = each((1.0, 1.0), (1e-200, 1e200))
   levels: List<List<F64>> = [[small, large, 0.0], [2.0 * small, 3.0 * large, 0.0]]
-  report = on_the_road(:periods, [[3, 2, 0], [0, 6, 0]], levels, simulations: many)
+  counts: List<List<Int>> = [[3, 2, 0], [0, 6, 0]]
+  report = Scan { counts, levels, simulations: many, allow_for: :periods }.run()
   expect report.expected == [[1.0, 2.0, 0.0], [2.0, 6.0, 0.0]]
-  expect report.clusters.map(summary) == ["[0] in 0 to 0: 3 for 1.00, score 1.5107"]
+  expect summaries(report) == ["[0] in 0 to 0: 3 for 1.0000, score 1.5107"]
   expect has_odds(report.clusters[0], 3677.0 / 32768.0)
 }
 
 test "events where a given level is zero are still refused, by name" {
   levels: List<List<F64>> = [[1.0, 1.0, 0.0], [2.0, 3.0, 0.0]]
-  expect on_the_road(
-    each(:places, :periods),
-    [[3, 2, 1], [0, 6, 0]],
-    levels,
-  ) fails :unexpected_events(Cell { place: 0, period: 2 })
+  town = Scan { counts: [[3, 2, 1], [0, 6, 0]], levels, allow_for: each(:places, :periods) }
+  expect town.run() fails :unexpected_events(Cell { place: 0, period: 2 })
 }
 
 test "a period with one event is measured as finely beside 2^53 others as by itself" {
   counts: List<List<Int>> = [[(1 << 53) - 2, 0, 1], [0, 1, 0], [0, 0, 0]]
   levels: List<List<F64>> = [[1.0, 0.1, 1e-300], [0.0, 0.1, 1.0], [0.0, 0.1, 1e-20]]
-  report = on_the_road(:periods, counts, levels)
+  report = Scan { counts, levels, allow_for: :periods }.run()
   expect report.expected.all(row => row[1] == 1.0 / 3.0)
 
   // A tiny level is rounded up, against its own period's total.
@@ -122,38 +105,44 @@ test "a period with one event is measured as finely beside 2^53 others as by its
 }
 
 test "under periods, one place gives no clusters" {
-  expect on_the_road(:periods, [[7, 1]], [[0.1, 0.3]]).clusters.is_empty()
+  report = Scan { counts: [[7, 1]], levels: [[0.1, 0.3]], allow_for: :periods }.run()
+  expect report.clusters.is_empty()
 }
 
 test "under both, a cell expects its place's total times its period's, over all the events" {
-  report = on_the_road(:both, [[4, 1], [0, 5]], [], simulations: many)
+  report = Scan { counts: [[4, 1], [0, 5]], simulations: many, allow_for: :both }.run()
   expect report.expected == [[2.0, 3.0], [2.0, 3.0]]
-  expect report.clusters.map(summary)
-    == ["[0] in 0 to 0: 4 for 2.00, score 1.0465", "[1] in 1 to 1: 5 for 3.00, score 0.8718"]
+  expect summaries(report)
+    == ["[0] in 0 to 0: 4 for 2.0000, score 1.0465", "[1] in 1 to 1: 5 for 3.0000, score 0.8718"]
   expect report.clusters.all(cluster => has_odds(cluster, 1.0 / 21.0))
 }
 
 test "under both, an ongoing cluster is found beside a place with no events" {
   counts: List<List<Int>> = [[2, 2, 9], [1, 1, 7], [10, 12, 6], [0, 0, 0]]
-  report = on_the_road(:both, counts, [], Limits { max_places: 2, ongoing_only: true })
+  limits = Limits { max_places: 2, ongoing_only: true }
+  report = Scan { counts, spots: uneven_road, limits, allow_for: :both }.run()
   expect report.expected
     == [[3.38, 3.9, 5.72], [2.34, 2.7, 3.96], [7.28, 8.4, 12.32], [0.0, 0.0, 0.0]]
-  expect report.clusters.map(summary) == ["[0, 1] in 2 to 2: 16 for 9.68, score 2.2439"]
+  expect summaries(report) == ["[0, 1] in 2 to 2: 16 for 9.6800, score 2.2439"]
 }
 
 test "under both, one place or one period gives no clusters" {
-  expect on_the_road(:both, [[7], [1]], [], Limits { max_places: 2 }).clusters.is_empty()
-  expect on_the_road(:both, [[7, 1]], []).clusters.is_empty()
+  limits = Limits { max_places: 2 }
+  expect Scan { counts: [[7], [1]], limits, allow_for: :both }.run().clusters.is_empty()
+  expect Scan { counts: [[7, 1]], allow_for: :both }.run().clusters.is_empty()
 }
 
 test "under both, levels aren't silently ignored" {
   sim.allow_panics(1)
-  expect tasks.isolated(() => on_the_road(:both, [[1]], [[1.0]])) fails tasks.StopReport { .. }
+  expect tasks.isolated(() => {
+    var rng = random.new(1)
+    scan([[1]], [[1.0]], miles_apart, Limits { max_places: 1 }, edit rng, allow_for: :both)
+  }) fails tasks.StopReport { .. }
 }
 
 test "under both, trillions of events are shuffled" {
   trillion = 1_000_000_000_000
-  report = on_the_road(:both, [[4 * trillion, trillion], [0, 5 * trillion]], [], simulations: 999)
+  report = Scan { counts: [[4 * trillion, trillion], [0, 5 * trillion]], allow_for: :both }.run()
   expect report.clusters.map(
     found => (found.places[0], found.first_period, found.expected, found.probability)
   ) == [(0, 0, 2e12, 0.001), (1, 1, 3e12, 0.001)]
@@ -171,7 +160,7 @@ test "differences that are allowed for raise no more alarms than the probabiliti
     0.2 + 3.0 * rng.float()
   }))
 
-  given: List<List<F64>> = if allow_for is :both { [] } else { levels }
+  limits = Limits { max_places: 2 }
   outcomes = List.filled_by(1000, _ => {
     by_place = List.filled_by(4, _ => if allow_for is :periods {
       1.0
@@ -193,7 +182,16 @@ test "differences that are allowed for raise no more alarms than the probabiliti
       counts[cell / 5][cell % 5] += 1
     }
 
-    report = scan(counts, given, miles_apart, Limits { max_places: 2 }, edit rng, 19, 1, allow_for)
+    report = Scan {
+      counts,
+      levels,
+      spots: uneven_road,
+      limits,
+      simulations: 19,
+      max_clusters: 1,
+      allow_for,
+    }.run_with(edit rng)
+
     strength = report.clusters.first()?.score else 0.0
     stronger = report.simulated_scores.count(best => best > strength + 1e-7)
     tied = report.simulated_scores.count(best => (best - strength).abs() <= 1e-7)

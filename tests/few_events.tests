@@ -1,7 +1,7 @@
 // What a caller sees on a nearly empty map. test/few_events.stet times such maps.
 
-import clusterscan { AllowFor, Limits, scan }
-import random
+import clusterscan { AllowFor, Limits }
+import /test/support/scans { Scan }
 
 table lone_score(allow_for: AllowFor) -> Str {
   :nothing => "8.9619"
@@ -12,17 +12,10 @@ table lone_score(allow_for: AllowFor) -> Str {
 
 test "two lone events are two clusters, and no surprise" {
   allow_for = each(AllowFor.all)
-  var rng = random.new(1), counts = List.filled(200, List.filled(156, 0))
+  var counts = List.filled(200, List.filled(156, 0))
   (counts[60][50], counts[140][100]) = (1, 1)
-  report = scan(
-    counts,
-    if allow_for is :both { [] } else { List.filled(200, List.filled(156, 1.0)) },
-    (a, b) => F64(a - b).abs(),
-    Limits { max_places: 3, max_periods: 3 },
-    edit rng,
-    simulations: 19,
-    allow_for: allow_for,
-  )
+  limits = Limits { max_places: 3, max_periods: 3 }
+  report = Scan { counts, limits, simulations: 19, allow_for }.run()
 
   expect report.clusters.map(found => (found.places, found.first_period, found.last_period))
     == [([60], 50, 50), ([140], 100, 100)]

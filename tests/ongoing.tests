@@ -1,7 +1,7 @@
 // What a caller sees when some periods are too early for any cluster to reach.
 
-import clusterscan { AllowFor, Limits, scan }
-import random
+import clusterscan { AllowFor, Limits }
+import /test/support/scans { Scan, summaries }
 
 table answer(allow_for: AllowFor) -> (Str, F64) {
   :nothing => ("[0] in 3 to 3: 3 for 0.7692, score 2.1465", 0.0616)
@@ -13,26 +13,14 @@ table answer(allow_for: AllowFor) -> (Str, F64) {
 test "early periods still count toward what's expected, and toward a cluster's chance" {
   set_time_limit(120s)
   allow_for = each(AllowFor.all)
-  levels: List<List<F64>> = if allow_for is :both {
-    []
-  } else {
-    [[1.0, 2.0, 1.0, 1.0], [3.0, 1.0, 2.0, 2.0]]
-  }
-
-  var rng = random.new(1)
-  report = scan(
-    [[1, 0, 1, 3], [2, 2, 0, 1]],
-    levels,
-    (a, b) => F64(a - b).abs(),
-    Limits { max_places: 1, max_periods: 2, ongoing_only: true },
-    edit rng,
+  report = Scan {
+    counts: [[1, 0, 1, 3], [2, 2, 0, 1]],
+    levels: [[1.0, 2.0, 1.0, 1.0], [3.0, 1.0, 2.0, 2.0]],
+    limits: Limits { max_places: 1, max_periods: 2, ongoing_only: true },
     simulations: 99_999,
-    allow_for: allow_for,
-  )
+    allow_for,
+  }.run()
 
-  [found] = report.clusters else panic("there should be one cluster")
-  window = "{found.places} in {found.first_period} to {found.last_period}"
-  numbers = "{found.observed} for {found.expected.to_fixed(4)}, score {found.score.to_fixed(4)}"
   (summary, chance) = answer(allow_for)
-  expect "{window}: {numbers}" == summary and (found.probability - chance).abs() < 0.006
+  expect summaries(report) == [summary] and (report.clusters[0].probability - chance).abs() < 0.006
 }

@@ -1,28 +1,32 @@
-// Scans for the scripts to time. One is timed against another, so that no script depends on how
-// fast the machine is.
+// A scan that's written out as data, for the tests in tests/ and the scripts in test/.
 
 import clusterscan { AllowFor, Cluster, Limits, Report }
 import cores
-import random
+import random { Rng }
 import tasks
 
 pub data Scan {
   counts: List<List<Int>>,
-  // These are left out under `:both`.
-  levels: List<List<F64>>,
-  spots: List<(F64, F64)>,
-  limits: Limits,
+  // Without these, the levels are equal. Under `:both`, none are passed.
+  levels: List<List<F64>>? = none,
+  // Without these, place `p` is at mile `p` of a road.
+  spots: List<(F64, F64)>? = none,
+  limits: Limits = Limits { max_places: 1 },
   simulations: Size = 999,
   max_clusters: Size = 10,
   allow_for: AllowFor = :nothing,
 }
 
-pub fn Scan.run(self) -> Report {
-  var rng = random.new(1)
+pub fn Scan.run(self, seed: u64 = 1) -> Report {
+  var rng = random.new(seed)
+  @run_with(edit rng)
+}
+
+pub fn Scan.run_with(self, edit rng: Rng) -> Report {
   clusterscan.scan(
     @counts,
-    if @allow_for is :both { @levels[..0] } else { @levels[..] },
-    (a, b) => (@spots[a].0 - @spots[b].0).hypot(@spots[a].1 - @spots[b].1),
+    if @allow_for is :both { [] } else { @levels else @counts.map(row => row.map(_ => 1.0)) },
+    (a, b) => @distance(a, b),
     @limits,
     edit rng,
     @simulations,
@@ -31,9 +35,14 @@ pub fn Scan.run(self) -> Report {
   )
 }
 
+fn Scan.distance(self, a: Int, b: Int) -> F64 {
+  spots = @spots else return miles_apart(a, b)
+  (spots[a].0 - spots[b].0).hypot(spots[a].1 - spots[b].1)
+}
+
 // Runs a scan that should take about `factor` times as long as the usual one, or less. It gets
-// three times that. Its limit is on CPU time, so that other work on the machine doesn't count
-// against it.
+// three times that, so no script depends on how fast the machine is. Its limit is on CPU time, so
+// that other work on the machine doesn't count against it.
 pub fn Scan.run_within(self, factor: Int, usual: Scan, what: Str) -> Report {
   // An isolated call has one thread, so the usual scan is timed on one too.
   cores.at_most(1)
@@ -46,20 +55,22 @@ pub fn Scan.run_within(self, factor: Int, usual: Scan, what: Str) -> Report {
   }
 }
 
-// Place `p` is at mile `p` of a road, and the levels are equal.
-pub fn on_a_road(places: Size, periods: Size, limits: Limits, count: fn(Int, Int) -> Int) -> Scan {
-  Scan {
-    counts: List.filled_by(
-      places,
-      place => List.filled_by(periods, period => count(place, period)),
-    ),
-    levels: List.filled(places, List.filled(periods, 1.0)),
-    spots: List.filled_by(places, place => (F64(place), 0.0)),
-    limits,
-  }
+// The distance on a road where place `p` is at mile `p`.
+pub fn miles_apart(a: Int, b: Int) -> F64 { F64(a - b).abs() }
+
+pub fn at_miles(miles: [F64]) -> List<(F64, F64)> { miles.map(mile => (mile, 0.0)) }
+
+// Four places on a road, at distances that never tie.
+pub const uneven_road: List<(F64, F64)> = at_miles([0.0, 1.0, 3.0, 7.0])
+
+pub fn counts_by(places: Size, periods: Size, count: fn(Int, Int) -> Int) -> List<List<Int>> {
+  List.filled_by(places, place => List.filled_by(periods, period => count(place, period)))
 }
 
-pub fn summary(cluster: Cluster) -> Text {
+fn summary(cluster: Cluster) -> Text {
   window = "{cluster.places} in {cluster.first_period} to {cluster.last_period}"
-  "{window}: {cluster.observed} for {cluster.expected.to_fixed(4)}, score {cluster.score.to_fixed(4)}"
+  events = "{cluster.observed} for {cluster.expected.to_fixed(4)}"
+  "{window}: {events}, score {cluster.score.to_fixed(4)}"
 }
+
+pub fn summaries(report: Report) -> List<Text> { report.clusters.map(summary) }
