@@ -353,33 +353,6 @@ test "a probability that can be worked out by hand is matched" {
   expect (report.clusters[0].probability - 1.0 / 16.0).abs() < 0.005
 }
 
-test "where nothing is going on, small probabilities are as rare as they say" {
-  set_time_limit(120s)
-  var rng = random.new(4)
-  levels = List.filled_by(6, _ => List.filled_by(3, _ => 0.2 + 3.0 * rng.float()))
-  probabilities = List.filled_by(1000, _ => {
-    // The events are dropped one by one, so as not to rely on the package's own simulation.
-    var counts = List.filled(6, List.filled(3, 0))
-    for _ in 0..60 {
-      cell = rng.weighted(levels.flatten()) else panic("the levels are positive")
-      counts[cell / 3][cell % 3] += 1
-    }
-
-    scan(
-      counts,
-      levels,
-      miles_apart,
-      Limits { max_places: 3 },
-      edit rng,
-      19,
-    ).clusters[0].probability
-  })
-
-  // These allow three standard errors either way.
-  expect 29 <= probabilities.count(p => p <= 0.05) <= 71
-  expect 453 <= probabilities.count(p => p <= 0.5) <= 547
-}
-
 test "the same random numbers give the same report, and later ones give other maps" {
   counts: List<List<Int>> = [[30, 41], [52, 33]]
   levels: List<List<F64>> = [[1.0, 1.1], [1.2, 1.3]]

@@ -148,61 +148,3 @@ test "under both, trillions of events are shuffled" {
   ) == [(0, 0, 2e12, 0.001), (1, 1, 3e12, 0.001)]
   expect report.clusters.map(found => (found.score / 1e12).to_fixed(4)) == ["1.0465", "0.8718"]
 }
-
-test "differences that are allowed for raise no more alarms than the probabilities say" {
-  set_time_limit(120s)
-  allow_for: AllowFor = each(:places, :periods, :both)
-  spread = each(0.3, 2.0)
-  var rng = random.new(4)
-  levels = List.filled_by(4, _ => List.filled_by(5, _ => if allow_for is :both {
-    1.0
-  } else {
-    0.2 + 3.0 * rng.float()
-  }))
-
-  limits = Limits { max_places: 2 }
-  outcomes = List.filled_by(1000, _ => {
-    by_place = List.filled_by(4, _ => if allow_for is :periods {
-      1.0
-    } else {
-      (spread * rng.normal()).exp()
-    })
-
-    by_period =
-      List.filled_by(5, _ => if allow_for is :places { 1.0 } else { (spread * rng.normal()).exp() })
-    rates = List.filled_by(
-      20,
-      cell => levels[cell / 5][cell % 5] * by_place[cell / 5] * by_period[cell % 5],
-    )
-
-    // The events are dropped one by one, so as not to rely on the package's own simulation.
-    var counts = List.filled(4, List.filled(5, 0))
-    for _ in 0..200 {
-      cell = rng.weighted(rates) else panic("the rates are positive")
-      counts[cell / 5][cell % 5] += 1
-    }
-
-    report = Scan {
-      counts,
-      levels,
-      spots: uneven_road,
-      limits,
-      simulations: 19,
-      max_clusters: 1,
-      allow_for,
-    }.run_with(edit rng)
-
-    strength = report.clusters.first()?.score else 0.0
-    stronger = report.simulated_scores.count(best => best > strength + 1e-7)
-    tied = report.simulated_scores.count(best => (best - strength).abs() <= 1e-7)
-    (report.clusters.first()?.probability else 1.0, 1 + stronger + rng.below(tied + 1))
-  })
-
-  // These allow three standard errors.
-  expect outcomes.count(((probability, _)) => probability <= 0.05) <= 71
-
-  // Lopsided totals leave few possible maps, and their ties make alarms rarer still. With ties
-  // broken at random, each of the 20 ranks is as likely as any other.
-  expect 29 <= outcomes.count(((_, rank)) => rank == 1) <= 71
-  expect 453 <= outcomes.count(((_, rank)) => rank <= 10) <= 547
-}

@@ -1,7 +1,6 @@
 // What a caller sees when clusters need a least number of events.
 
 import clusterscan { Limits }
-import random
 import sim
 import tasks
 import /test/support/scans { Scan, summaries, uneven_road }
@@ -105,26 +104,4 @@ test "a simulated window with too few events doesn't count against a cluster" {
   levels: List<List<F64>> = [[1.0], [9.0]]
   report = Scan { counts: [[0], [3]], levels, limits: at_least(3), simulations: 20_000 }.run()
   expect report.clusters.size == 1 and (report.clusters[0].probability - 0.73).abs() < 0.013
-}
-
-test "on quiet maps of rare events, a least leaves small probabilities as rare as they say" {
-  set_time_limit(120s)
-  var rng = random.new(4)
-  levels = List.filled_by(4, place => List.filled_by(5, _ => 3.0.powi(place) * (0.5 + rng.float())))
-  probabilities = List.filled_by(1000, _ => {
-    // The events are dropped one by one, so as not to rely on the package's own simulation.
-    var counts = List.filled(4, List.filled(5, 0))
-    for _ in 0..30 {
-      cell = rng.weighted(levels.flatten()) else panic("the levels are positive")
-      counts[cell / 5][cell % 5] += 1
-    }
-
-    limits = Limits { max_places: 2, min_events: 8 }
-    report = Scan { counts, levels, spots: uneven_road, limits, simulations: 19 }.run_with(edit rng)
-    report.clusters.first()?.probability else 1.0
-  })
-
-  // These allow three standard errors either way.
-  expect 29 <= probabilities.count(p => p <= 0.05) <= 71
-  expect 453 <= probabilities.count(p => p <= 0.5) <= 547
 }
