@@ -1,11 +1,15 @@
+// Whole scans of maps that the slow model makes or judges. Worked examples are in tests/.
+
 import random
 import ./internal/model { Window, World, is_close, random_world }
 import ./internal/replay { simulated_cells }
 
-fn miles_apart(a: Int, b: Int) -> F64 { F64(a - b).abs() }
-
 fn scan_world(world: World, seed: u64, simulations: Size) -> Report {
   var rng = random.new(seed)
+  scan_world_with(world, edit rng, simulations)
+}
+
+fn scan_world_with(world: World, edit rng: Rng, simulations: Size) -> Report {
   scan(
     world.counts,
     world.levels(),
@@ -20,33 +24,6 @@ fn scan_world(world: World, seed: u64, simulations: Size) -> Report {
 
 fn Cluster.window(self) -> Window {
   Window { places: @places.sorted(), first: @first_period, last: @last_period }
-}
-
-test "a planted cluster is found, with its members and its excess" {
-  counts: List<List<Int>> = [
-    [2, 2, 2, 2],
-    [2, 12, 12, 2],
-    [2, 12, 12, 2],
-    [2, 2, 2, 2],
-    [2, 2, 2, 2],
-  ]
-  var rng = random.new(1)
-  limits = Limits { max_places: 3 }
-  miles = [0.0, 3.0, 4.0, 6.0, 9.0]
-  report = scan(
-    counts,
-    List.filled(5, List.filled(4, 2.0)),
-    (a, b) => (miles[a] - miles[b]).abs(),
-    limits,
-    edit rng,
-  )
-
-  [cluster] = report.clusters else panic("there should be one cluster")
-  expect cluster.places == [1, 2] and cluster.radius == 1.0
-  expect cluster.first_period == 1 and cluster.last_period == 2
-  expect cluster.observed == 48 and cluster.expected == 16.0 and cluster.excess == 32.0
-  expect is_close(cluster.score, 48.0 * 3.0.ln() + 32.0 * 0.5.ln())
-  expect cluster.probability == 0.001 and report.simulated_scores.size == 999
 }
 
 test "a report agrees with the model" (seed: u64, simulations: u8) {
@@ -324,95 +301,13 @@ test "however long the history, simulated scores come up as often as over all po
   expect scores.all(found => outcomes.any(((best, _)) => is_close(found, best)))
 }
 
-test "a lone event is no surprise, since every simulated map ties with it" {
-  var rng = random.new(2)
-  levels = List.filled(7, List.filled(3, 0.1))
-  counts = List.filled_by(7, place => List.filled_by(3, period => Int(place == 4 and period == 1)))
-  report = scan(counts, levels, miles_apart, Limits { max_places: 3 }, edit rng, simulations: 50)
-  expect report.clusters.map(cluster => cluster.probability) == [1.0]
-}
-
-test "a lone event is no surprise where every place expects the same, however that's split" {
-  (usual, other) = each(([0.1, 0.1], [0.2, 0.0]), ([0.1, 0.2], [0.15, 0.15]))
-  var levels: List<List<F64>> = List.filled(500, usual)
-  var counts: List<List<Int>> = List.filled(500, [0, 0])
-  (levels[7], counts[7]) = (other, [1, 0])
-
-  var rng = random.new(1)
-  limits = Limits { max_places: 1, min_periods: 2 }
-  report = scan(counts, levels, miles_apart, limits, edit rng, simulations: 50)
-  expect report.clusters.map(cluster => cluster.probability) == [1.0]
-}
-
-test "a probability that can be worked out by hand is matched" {
-  // Three events land in the same one of four places once in 16 maps.
-  var rng = random.new(3)
-  levels = List.filled(4, List.filled(1, 1.0))
-  report =
-    scan([[0], [3], [0], [0]], levels, miles_apart, Limits { max_places: 1 }, edit rng, 19_999)
-  expect (report.clusters[0].probability - 1.0 / 16.0).abs() < 0.005
-}
-
-test "the same random numbers give the same report, and later ones give other maps" {
-  counts: List<List<Int>> = [[30, 41], [52, 33]]
-  levels: List<List<F64>> = [[1.0, 1.1], [1.2, 1.3]]
-  limits = Limits { max_places: 2 }
-  var rng = random.new(5), twin = random.new(5)
-  first = scan(counts, levels, miles_apart, limits, edit rng, 20)
-  expect scan(counts, levels, miles_apart, limits, edit twin, 20) == first
-  expect scan(counts, levels, miles_apart, limits, edit rng, 20).simulated_scores
-    != first.simulated_scores
-}
-
 test "a scan takes one number from the generator, however much it simulates" (seed: u64) {
   var rng = random.new(seed), twin = random.new(seed)
   world = random_world(edit rng)
   _ = random_world(edit twin)
-  _ = scan(
-    world.counts,
-    world.levels(),
-    miles_apart,
-    world.limits,
-    edit rng,
-    each(0, 1, 17),
-    allow_for: world.allow_for,
-  )
+  _ = scan_world_with(world, edit rng, each(0, 1, 17))
   _ = twin.next()
   expect rng.next() == twin.next()
-}
-
-test "by default, a scan simulates 999 maps and reports the 10 strongest clusters" {
-  counts: List<List<Int>> = List.filled_by(12, place => [20 + place, 0])
-  levels = List.filled(12, List.filled(2, 1.0))
-  limits = Limits { max_places: 1 }
-  var rng = random.new(9), twin = random.new(9)
-  report = scan(counts, levels, miles_apart, limits, edit rng)
-  all = scan(counts, levels, miles_apart, limits, edit twin, simulations: 999, max_clusters: 99)
-  expect all.clusters.size == 12
-  expect report == Report { ..all, clusters: copy all.clusters[..10] }
-}
-
-test "by default, only the number of places is limited" {
-  expect Limits { max_places: 2 } == Limits {
-    max_places: 2,
-    max_radius: F64.infinity(),
-    min_periods: 1,
-    max_periods: Int.max_value(),
-    ongoing_only: false,
-    min_events: 1,
-  }
-}
-
-test "with no simulations every probability is 1, and with no clusters the maps are still searched" {
-  var rng = random.new(10)
-  counts: List<List<Int>> = [[50, 0, 40]]
-  levels: List<List<F64>> = [[1.0, 9.0, 1.0]]
-  limits = Limits { max_places: 1 }
-  unjudged = scan(counts, levels, miles_apart, limits, edit rng, simulations: 0)
-  expect unjudged.clusters.map(cluster => cluster.probability) == [1.0, 1.0]
-
-  empty = scan(counts, levels, miles_apart, limits, edit rng, simulations: 5, max_clusters: 0)
-  expect empty.clusters.is_empty() and empty.simulated_scores.any(best => best > 0.0)
 }
 
 test "a map with exactly the expected events has no clusters" (seed: u64) {
@@ -443,82 +338,4 @@ test "a cluster that only the rounding of levels makes has a probability of 1" (
   for cluster in scan_world(World { ..world, expected, allow_for }, seed, 9).clusters {
     expect cluster.probability == 1.0 and cluster.excess < 1e-9 * cluster.expected
   }
-}
-
-test "a map with no events has no clusters" {
-  var rng = random.new(6)
-  level = each(0.0, 1.0)
-  allow_for = each(AllowFor.all)
-  levels: List<List<F64>> = if allow_for is :both { [] } else { [[level, level]] }
-  report =
-    scan([[0, 0]], levels, miles_apart, Limits { max_places: 1 }, edit rng, 2, allow_for: allow_for)
-  expect report == Report { clusters: [], simulated_scores: [0.0, 0.0], expected: [[0.0, 0.0]] }
-}
-
-// Returns the message of a scan's refusal, and expects it to have left the generator alone.
-fn refusal(world: World) -> Text? {
-  var rng = random.new(7), twin = random.new(7)
-  _ = scan(
-    world.counts,
-    world.levels(),
-    (a, b) => world.distances[a][b],
-    world.limits,
-    edit rng,
-    allow_for: world.allow_for,
-  ) catch e {
-    expect rng.next() == twin.next()
-    return "{e}"
-  }
-
-  none
-}
-
-test "a refusal says what's wrong and where, and takes no random number" {
-  good = World {
-    counts: [[0, 2], [1, 0]],
-    expected: [[1.0, 1.0], [1.0, 1.0]],
-    distances: [[F64.nan(), 1.0], [1.0, -1.0]],
-    limits: Limits { max_places: 2 },
-    allow_for: each(AllowFor.all),
-  }
-
-  // A place's distance to itself is never asked for.
-  expect refusal(good) is none
-
-  expect refusal(World { ..good, counts: [], expected: [] })
-    == "a map needs at least one place and one period"
-  expect refusal(World { ..good, counts: [[0, 2], [1]] })
-    == "the counts and expected levels must all cover the same places and periods"
-  expect refusal(World { ..good, counts: [[0, 2], [-1, 0]] })
-    == "the count at place 1, period 0 is negative"
-  if good.allow_for is not :both {
-    expect refusal(World { ..good, expected: [[1.0, 1.0], [1.0]] })
-      == "the counts and expected levels must all cover the same places and periods"
-    expect refusal(World { ..good, expected: [[1.0, 1.0], [-1.0, 1.0]] })
-      == "the expected level at place 1, period 0 is negative or isn't finite"
-    expect refusal(World { ..good, expected: [[1.0, 0.0], [1.0, 1.0]] })
-      == "there are events at place 0, period 1, where the expected level is zero"
-  }
-
-  expect refusal(World { ..good, counts: [[0, 1 << 53], [1, 0]] })
-    == "the counts add up to more than 2^53"
-  expect refusal(World { ..good, distances: [[0.0, 1.0], [-1.0, 0.0]] })
-    == "the distance from place 1 to place 0 is negative or NaN"
-  expect refusal(World { ..good, limits: Limits { max_places: 2, max_radius: -1.0 } })
-    == "max_radius is negative or NaN"
-  expect refusal(World { ..good, limits: Limits { max_places: 2, min_periods: 3 } })
-    == "min_periods is more than max_periods, or than the map has"
-}
-
-// These are the last digits that callers got before a scan could allow for anything.
-test "a seed gives the answers that it always has" {
-  var rng = random.new(11)
-  counts: List<List<Int>> = [[3, 0, 14], [250, 310, 190], [7, 1, 9]]
-  levels: List<List<F64>> = [[0.3, 0.0, 0.7], [21.0, 29.5, 20.1], [0.9, 0.2, 0.4]]
-  report = scan(counts, levels, miles_apart, Limits { max_places: 2 }, edit rng, 3, 2)
-  expect report.simulated_scores == [0.38471720765018247, 1.2840670297528776, 1.4663189939748127]
-  expect report.clusters.map(found => (found.expected, found.excess, found.score)) == [
-    (7.507523939808482, 6.49247606019152, 2.258865312695965),
-    (4.290013679890562, 4.70998632010944, 1.9726800954199621),
-  ]
 }
