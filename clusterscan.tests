@@ -12,7 +12,7 @@ fn scan_world(world: World, seed: u64, simulations: Size) -> Report {
 fn scan_world_with(world: World, edit rng: Rng, simulations: Size) -> Report {
   scan(
     world.counts,
-    world.levels(),
+    world.given_levels(),
     (a, b) => world.distances[a][b],
     world.limits,
     edit rng,
@@ -72,7 +72,7 @@ test "ties go to fewer places, fewer periods, the lower center and then the earl
   world = World {
     ..drawn,
     counts: drawn.counts.map(row => row.map(_ => 3 * rng.below(2))),
-    expected: drawn.expected.map(row => row.map(_ => 1.0)),
+    levels: drawn.levels.map(row => row.map(_ => 1.0)),
   }.with_any_least(edit rng)
 
   var taken = List<Window>()
@@ -108,10 +108,10 @@ test "each simulated map gets the model's search, under all of the caller's limi
 // With few events and small whole levels, many windows tie that are made of different cells.
 fn sparse_world(edit rng: Rng) -> World {
   world = random_world(edit rng)
-  expected = world.expected.map(row => row.map(_ => F64(rng.between(1, 3))))
-  var cells = List.filled(expected.flatten().size, 0)
+  levels = world.levels.map(row => row.map(_ => F64(rng.between(1, 3))))
+  var cells = List.filled(levels.flatten().size, 0)
   for _ in 0..rng.between(1, 4) { cells[rng.below(cells.size)] += 1 }
-  World { ..world, expected }.with_cells(cells)
+  World { ..world, levels }.with_cells(cells)
 }
 
 test "every map that's as strong as a cluster counts against it, in any unit of the levels" (
@@ -122,7 +122,7 @@ test "every map that's as strong as a cluster counts against it, in any unit of 
   for _ in 0..10 {
     whole = sparse_world(edit rng).with_any_least(edit rng)
     unit = (10.0 * rng.normal()).exp()
-    scaled = World { ..whole, expected: whole.expected.map(row => row.map(level => level * unit)) }
+    scaled = World { ..whole, levels: whole.levels.map(row => row.map(level => level * unit)) }
     rivals = List.filled_by(9, index => {
       whole.with_cells(simulated_cells(scaled, streams, index)).best_score([])
     })
@@ -140,7 +140,7 @@ fn extreme_world(edit rng: Rng) -> World {
   world = random_world(edit rng)
   most = (1 << 53) / world.counts.flatten().size
   (spread, middle) = ([1, 30, 70, 2000][rng.below(4)], rng.between(-1074, 1023))
-  expected = world.expected.map(row => row.map(level => {
+  levels = world.levels.map(row => row.map(level => {
     exponent = (middle + rng.between(-spread, spread)).clamp(-1074, 1023)
     if level == 0.0 { 0.0 } else { (1.0 + rng.float()).ldexp(exponent) }
   }))
@@ -149,7 +149,7 @@ fn extreme_world(edit rng: Rng) -> World {
     if count == 0 { 0 } else { most >> [0, rng.below(54)][rng.below(2)] }
   }))
 
-  World { ..world, counts, expected }
+  World { ..world, counts, levels }
 }
 
 // The two searches are meant to be one and the same, so they can't differ even by rounding.
@@ -197,35 +197,30 @@ test "a place or a period that's allowed for can have a unit of its own" (seed: 
   var rng = random.new(seed)
   world = World { ..random_world(edit rng), allow_for: each(:places, :periods) }
   exponents = List.filled_by(6, _ => rng.between(-1000, 1000))
-  var expected = world.expected
-  for place, edit row in expected {
+  var levels = world.levels
+  for place, edit row in levels {
     for period, edit level in row {
       level = level.ldexp(exponents[if world.allow_for is :places { place } else { period }])
     }
   }
 
-  expect scan_world(World { ..world, expected }, seed, 3) == scan_world(world, seed, 3)
+  expect scan_world(World { ..world, levels }, seed, 3) == scan_world(world, seed, 3)
 }
 
-// The best score and the chance of each way that three events can land on a map.
-fn every_outcome(world: World) -> List<(F64, F64)> {
-  levels = world.expected.flatten()
-  var outcomes = List<(F64, F64)>()
-  for way in 0..levels.size.pow(3) {
-    var cells = List.filled(levels.size, 0), chance = 1.0
-    for event in 0..3 {
-      cell = way / levels.size.pow(event) % levels.size
-      cells[cell] += 1
-      chance *= levels[cell] / levels.sum()
-    }
+// This goes by the model's own list of maps, so it knows nothing of how the package makes them.
+fn expect_the_chances_of_every_map(world: World, seed: u64) {
+  outcomes = world.every_map().map((map, chance) => (world.with_cells(map).best_score([]), chance))
+  scores = scan_world(world, seed, 4000).simulated_scores
+  for bar in Set.of(outcomes.map(((best, _)) => best.bits())).keys().map(F64.from_bits) {
+    exact = outcomes.sum(((best, chance)) => if best >= bar - 1e-9 { chance } else { 0.0 })
 
-    outcomes.push((world.with_cells(cells).best_score([]), chance))
+    // A right simulation strays this far less than once in 5,000 seeds.
+    expect (F64(scores.count(best => best >= bar - 1e-9)) / 4000.0 - exact).abs() < 0.035
   }
 
-  outcomes
+  expect scores.all(found => outcomes.any(((best, _)) => is_close(found, best)))
 }
 
-// Unlike the test above, this one knows nothing of how the package makes its maps.
 test "simulated scores come up as often as they do over all possible maps, under each limit" {
   limits = each(
     Limits { max_places: 3 },
@@ -238,21 +233,12 @@ test "simulated scores come up as often as they do over all possible maps, under
   )
   world = World {
     counts: [[0, 3], [0, 0], [0, 0]],
-    expected: [[1.0, 2.0], [1.5, 3.0], [0.7, 2.5]],
+    levels: [[1.0, 2.0], [1.5, 3.0], [0.7, 2.5]],
     distances: [[0.0, 1.0, 3.0], [1.0, 0.0, 2.0], [3.0, 2.0, 0.0]],
     limits,
   }
 
-  outcomes = every_outcome(world)
-  scores = scan_world(world, 8, 4000).simulated_scores
-  for (bar, _) in outcomes {
-    exact = outcomes.sum(((best, chance)) => if best >= bar - 1e-9 { chance } else { 0.0 })
-
-    // A right simulation strays this far less than once in 5,000 seeds.
-    expect (F64(scores.count(best => best >= bar - 1e-9)) / 4000.0 - exact).abs() < 0.035
-  }
-
-  expect scores.all(found => outcomes.any(((best, _)) => is_close(found, best)))
+  expect_the_chances_of_every_map(world, 8)
 }
 
 test "however long the history, simulated scores come up as often as over all possible maps" {
@@ -264,7 +250,7 @@ test "however long the history, simulated scores come up as often as over all po
 
   // Each period has a scale of its own, and some cells before the last period expect nothing.
   scales = List.filled_by(period_count, _ => rng.normal().exp())
-  expected = List.filled_by(place_count, _ => List.filled_by(period_count, period => {
+  levels = List.filled_by(place_count, _ => List.filled_by(period_count, period => {
     if period < period_count - 1 and rng.chance(0.2) { return 0.0 }
     scales[period] * (0.2 + rng.float())
   }))
@@ -272,12 +258,12 @@ test "however long the history, simulated scores come up as often as over all po
   var cells = List.filled(place_count * period_count, 0)
   cells[period_count - 1] = 1
   for _ in 0..3 {
-    cells[rng.weighted(expected.flatten()) else panic("some level is positive")] += 1
+    cells[rng.weighted(levels.flatten()) else panic("some level is positive")] += 1
   }
 
   world = World {
-    counts: expected.map(row => row.map(_ => 0)),
-    expected,
+    counts: levels.map(row => row.map(_ => 0)),
+    levels,
     distances: List.filled_by(place_count, _ => List.filled_by(place_count, _ => rng.float())),
     limits: Limits {
       max_places: rng.between(1, 2),
@@ -289,16 +275,7 @@ test "however long the history, simulated scores come up as often as over all po
     allow_for: each(AllowFor.all),
   }.with_cells(cells)
 
-  outcomes = world.every_map().map((map, chance) => (world.with_cells(map).best_score([]), chance))
-  scores = scan_world(world, seed, 4000).simulated_scores
-  for bar in Set.of(outcomes.map(((best, _)) => best.bits())).keys().map(F64.from_bits) {
-    exact = outcomes.sum(((best, chance)) => if best >= bar - 1e-9 { chance } else { 0.0 })
-
-    // A right simulation strays this far less than once in 5,000 seeds.
-    expect (F64(scores.count(best => best >= bar - 1e-9)) / 4000.0 - exact).abs() < 0.035
-  }
-
-  expect scores.all(found => outcomes.any(((best, _)) => is_close(found, best)))
+  expect_the_chances_of_every_map(world, seed)
 }
 
 test "a scan takes one number from the generator, however much it simulates" (seed: u64) {
@@ -313,9 +290,9 @@ test "a scan takes one number from the generator, however much it simulates" (se
 test "a map with exactly the expected events has no clusters" (seed: u64) {
   var rng = random.new(seed)
   world = random_world(edit rng)
-  expected = world.counts.map(row => row.map(count => F64(count)))
+  levels = world.counts.map(row => row.map(count => F64(count)))
   allow_for: AllowFor = each(:nothing, :places, :periods)
-  expect scan_world(World { ..world, expected, allow_for }, seed, 1).clusters.is_empty()
+  expect scan_world(World { ..world, levels, allow_for }, seed, 1).clusters.is_empty()
 }
 
 test "under both, a map whose places all follow one pattern is just as expected" (seed: u64) {
@@ -333,9 +310,9 @@ test "a cluster that only the rounding of levels makes has a probability of 1" (
   var rng = random.new(seed)
   world = random_world(edit rng)
   unit = (10.0 * rng.normal()).exp()
-  expected = world.counts.map(row => row.map(count => F64(count) * unit))
+  levels = world.counts.map(row => row.map(count => F64(count) * unit))
   allow_for: AllowFor = each(:nothing, :places, :periods)
-  for cluster in scan_world(World { ..world, expected, allow_for }, seed, 9).clusters {
+  for cluster in scan_world(World { ..world, levels, allow_for }, seed, 9).clusters {
     expect cluster.probability == 1.0 and cluster.excess < 1e-9 * cluster.expected
   }
 }

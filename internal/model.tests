@@ -7,7 +7,7 @@ import ./windows { Limits }
 
 pub data World {
   counts: List<List<Int>>,
-  expected: List<List<F64>>,
+  levels: List<List<F64>>,
   distances: List<List<F64>>,
   limits: Limits,
   allow_for: AllowFor = :nothing,
@@ -22,13 +22,13 @@ pub fn random_world(edit rng: Rng) -> World {
   period_count = rng.between(1, 5)
   most = [1, 1, 4, 30, 1000, 1_000_000][rng.below(6)]
   least = if rng.chance(0.3) { most - most.isqrt() } else { 0 }
-  levels = if rng.chance(0.3) { [1.0, 1.0, 1.0, 1.0, 1.0] } else { [0.0, 0.01, 1.0, 2.0, 3.7] }
+  choices = if rng.chance(0.3) { [1.0, 1.0, 1.0, 1.0, 1.0] } else { [0.0, 0.01, 1.0, 2.0, 3.7] }
   roads = [0.0, 1.0, 2.0, 2.0, 3.0, 4.5, 7.0, F64.infinity()]
 
-  expected =
-    List.filled_by(place_count, _ => List.filled_by(period_count, _ => levels[rng.below(5)]))
+  levels =
+    List.filled_by(place_count, _ => List.filled_by(period_count, _ => choices[rng.below(5)]))
   counts =
-    expected.map(row => row.map(level => if level == 0.0 { 0 } else { rng.between(least, most) }))
+    levels.map(row => row.map(level => if level == 0.0 { 0 } else { rng.between(least, most) }))
   distances =
     List.filled_by(place_count, _ => List.filled_by(place_count, _ => roads[rng.below(8)]))
   min_periods = if rng.chance(0.7) { 1 } else { rng.between(1, period_count) }
@@ -40,13 +40,7 @@ pub fn random_world(edit rng: Rng) -> World {
     ongoing_only: rng.chance(0.25),
   }
 
-  World {
-    counts,
-    expected,
-    distances,
-    limits,
-    allow_for: AllowFor.all[rng.below(AllowFor.all.size)],
-  }
+  World { counts, levels, distances, limits, allow_for: AllowFor.all[rng.below(AllowFor.all.size)] }
 }
 
 // Half of the time, this sets a least number of events. It's as many as some window has, or one
@@ -60,8 +54,8 @@ pub fn World.with_any_least(self, edit rng: Rng) -> World {
 }
 
 // What the caller passes for the levels.
-pub fn World.levels(self) -> List<List<F64>> {
-  if @allow_for is :both { [] } else { @expected }
+pub fn World.given_levels(self) -> List<List<F64>> {
+  if @allow_for is :both { [] } else { @levels }
 }
 
 // The same world with other counts, which are listed place by place.
@@ -124,10 +118,10 @@ pub fn World.observed_in(self, window: Window) -> Int {
 
 pub fn World.expected_at(self, place: Int, period: Int) -> F64 {
   match @allow_for {
-    :nothing => share(@events(), @expected[place][period], @expected.sum(row => row.sum()))
-    :places => share(@counts[place].sum(), @expected[place][period], @expected[place].sum())
+    :nothing => share(@events(), @levels[place][period], @levels.sum(row => row.sum()))
+    :places => share(@counts[place].sum(), @levels[place][period], @levels[place].sum())
     :periods =>
-      share(@events_in_period(period), @expected[place][period], @expected.sum(row => row[period]))
+      share(@events_in_period(period), @levels[place][period], @levels.sum(row => row[period]))
     :both => share(@counts[place].sum(), F64(@events_in_period(period)), F64(@events()))
   }
 }
@@ -176,9 +170,9 @@ pub fn World.every_map(self) -> Map<List<Int>, F64> {
           (place, period) = (cell / width, cell % width)
           left_to_deal = F64(@events_in_period(period) - so_far.events_in_period(period))
           match @allow_for {
-            :nothing => @expected[place][period]
-            :places => if place == home / width { @expected[place][period] } else { 0.0 }
-            :periods => if period == home % width { @expected[place][period] } else { 0.0 }
+            :nothing => @levels[place][period]
+            :places => if place == home / width { @levels[place][period] } else { 0.0 }
+            :periods => if period == home % width { @levels[place][period] } else { 0.0 }
             :both => if place == home / width { left_to_deal } else { 0.0 }
           }
         })

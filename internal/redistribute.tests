@@ -1,12 +1,13 @@
 import random
 import ./model { random_world }
+import ./replay { grid_of }
 
 test "a simulated map has the observed events, and none where none are expected" (seed: u64) {
   var rng = random.new(seed)
   world = random_world(edit rng)
-  counts = redistribute(Grid.new(world.counts, world.expected, world.allow_for), edit rng)
+  counts = redistribute(grid_of(world), edit rng)
   expect counts.sum() == world.events()
-  for cell, level in world.expected.flatten() {
+  for cell, level in world.levels.flatten() {
     expect counts[cell] >= 0 and (level > 0.0 or counts[cell] == 0 or world.allow_for is :both)
   }
 }
@@ -14,9 +15,7 @@ test "a simulated map has the observed events, and none where none are expected"
 test "a simulated map has exactly the totals that are allowed for" (seed: u64) {
   var rng = random.new(seed)
   world = random_world(edit rng)
-  map = world.with_cells(
-    redistribute(Grid.new(world.counts, world.expected, world.allow_for), edit rng)
-  )
+  map = world.with_cells(redistribute(grid_of(world), edit rng))
   if world.allow_for is :places | :both {
     expect map.counts.map(row => row.sum()) == world.counts.map(row => row.sum())
   }

@@ -1,18 +1,15 @@
 import random { Rng }
 import ./score { expected_events }
+import ./totals { plain_total }
 
 // A number from 1 to `most`, in which every magnitude is about as likely.
 fn any_magnitude(most: Int, edit rng: Rng) -> Int {
   rng.between(1, max(1, most >> rng.below(64 - u64(most).leading_zeros())))
 }
 
-fn whole(events: Int, weight: i128) -> Total {
-  Total { events, weight, rate: Tally { events, weight } }
-}
-
 fn expect_a_safe_sieve(seed: u64) {
   var rng = random.new(seed)
-  total = whole(any_magnitude(1 << 53, edit rng), any_magnitude(1 << 61, edit rng))
+  total = plain_total(any_magnitude(1 << 53, edit rng), any_magnitude(1 << 61, edit rng))
   floor = if rng.chance(0.1) { 0.0 } else { 40.0 * rng.float() }
   sieve = Sieve.new(floor, total)
   for _ in 0..100 {
@@ -54,7 +51,7 @@ test "a window may beat any best that's no higher than its own score" (seed: u64
   events = any_magnitude(1 << 53, edit rng)
   unit: i128 = if rng.chance(0.5) { 1 << 72 } else { events }
   total = if rng.chance(0.5) {
-    whole(events, any_magnitude(1 << 61, edit rng))
+    plain_total(events, any_magnitude(1 << 61, edit rng))
   } else {
     Total { events, weight: events * unit, rate: Tally { events: 1, weight: unit } }
   }
@@ -75,7 +72,7 @@ test "a window may beat any best that's no higher than its own score" (seed: u64
 }
 
 test "a large window can't beat a best that's a little above its score" {
-  total = whole(each(100_000, 1 << 50), 10 << 57)
+  total = plain_total(each(100_000, 1 << 50), 10 << 57)
   tenths = each(1, 5, 9)
   window = Tally { events: total.events / 10 * tenths + total.events.isqrt(), weight: tenths << 57 }
   best = 1.05 * score(window, total)
@@ -83,7 +80,7 @@ test "a large window can't beat a best that's a little above its score" {
 }
 
 test "windows well under the floor are ruled out" {
-  total = whole(each(100, 100_000, 1 << 50), 3 << 59)
+  total = plain_total(each(100, 100_000, 1 << 50), 3 << 59)
   sieve = Sieve.new(10.0, total)
   for weight in [3 << 50, 5 << 53, 7 << 55] {
     events = sieve.threshold(weight).to_int() else panic("a threshold is finite")
@@ -92,6 +89,6 @@ test "windows well under the floor are ruled out" {
 }
 
 test "a window with every event and nearly all of the weight isn't ruled out by rounding" {
-  total = whole(each(1, 1000, 1 << 53), each(1 << 61, (1 << 60) + 999))
+  total = plain_total(each(1, 1000, 1 << 53), each(1 << 61, (1 << 60) + 999))
   expect Sieve.new(0.0, total).threshold(Int(total.weight) - 1) < F64(total.events)
 }

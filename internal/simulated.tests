@@ -1,6 +1,7 @@
 import ./model { is_close, random_world }
-import ./replay { simulated_cells }
+import ./replay { grid_of, simulated_cells, windows_of }
 import ./grid { AllowFor }
+import ./totals { plain_total }
 import ./windows { Limits }
 
 // Scores every window of one map, adding up its cells afresh each time.
@@ -35,9 +36,8 @@ fn simulated_map(grid: Grid, seed: u64, index: Int) -> List<Int> {
 test "each score is the model's best on that simulated map" (seed: u64) {
   var rng = random.new(seed)
   world = random_world(edit rng).with_any_least(edit rng)
-  grid = Grid.new(world.counts, world.expected, world.allow_for)
-  windows =
-    Windows.new(grid.place_count, grid.period_count, (a, b) => world.distances[a][b], world.limits)
+  grid = grid_of(world)
+  windows = windows_of(world)
   for index, best in simulated_scores(grid, windows, rng.between(1, 20), seed) {
     expect is_close(best, world.with_cells(simulated_cells(world, seed, index)).best_score([]))
   }
@@ -131,7 +131,7 @@ test "padding that isn't faint never raises a score, at any magnitude" (seed: u6
   var rng = random.new(seed)
   for _ in 0..200 {
     (events, weight) = (rng.between(1, 1 << rng.below(54)), rng.between(1 << 60, 1 << 61))
-    total = Total { events, weight, rate: Tally { events, weight } }
+    total = plain_total(events, weight)
     padding = (weight >> faint_bits) + 1
     part = rng.between(1, (weight - padding) >> rng.below(60))
     fair = Int(i128(events) * part / weight)

@@ -1,10 +1,11 @@
 import random
 import ./model { Window, World, is_close, random_world }
+import ./replay { grid_of, windows_of }
 import ./windows { Limits }
 
 // Searches places that are a mile apart along a road.
-fn on_a_road(counts: [List<Int>], expected: [List<F64>], max_count: Size) -> List<Window> {
-  grid = Grid.new(counts, expected)
+fn clusters_in(counts: [List<Int>], levels: [List<F64>], max_count: Size) -> List<Window> {
+  grid = Grid.new(counts, levels)
   limits = Limits { max_places: 3 }
   windows = Windows.new(grid.place_count, grid.period_count, (a, b) => F64(a - b).abs(), limits)
   strongest(grid, windows, max_count).map(candidate => candidate.window())
@@ -18,34 +19,33 @@ fn even(counts: [List<Int>]) -> List<List<F64>> { counts.map(row => row.map(_ =>
 
 test "a place can be in two clusters, at different times" {
   counts: List<List<Int>> = [[9, 0, 0, 0, 7], [9, 0, 0, 0, 0], [0, 0, 0, 0, 0]]
-  expect on_a_road(counts, even(counts), 9)
+  expect clusters_in(counts, even(counts), 9)
     == [Window { places: [0, 1], first: 0, last: 0 }, Window { places: [0], first: 4, last: 4 }]
-  expect on_a_road(counts, even(counts), 1).size == 1
+  expect clusters_in(counts, even(counts), 1).size == 1
 }
 
 test "a map that's just as expected has no clusters" {
-  expect on_a_road([[1, 1, 1], [1, 1, 1]], [[0.1, 0.1, 0.1], [0.1, 0.1, 0.1]], 9).is_empty()
-  expect on_a_road([[0], [0]], [[0.0], [0.0]], 9).is_empty()
+  expect clusters_in([[1, 1, 1], [1, 1, 1]], [[0.1, 0.1, 0.1], [0.1, 0.1, 0.1]], 9).is_empty()
+  expect clusters_in([[0], [0]], [[0.0], [0.0]], 9).is_empty()
 }
 
 test "a cluster isn't padded with cells where nothing is expected" {
   counts: List<List<Int>> = [[0, 0, 0], [0, 5, 0], [0, 0, 0], [0, 0, 0]]
-  expected: List<List<F64>> = [[0.0, 0.0, 0.0], [0.0, 1.0, 0.0], [0.0, 0.0, 0.0], [1.0, 1.0, 1.0]]
-  expect on_a_road(counts, expected, 9) == [Window { places: [1], first: 1, last: 1 }]
+  levels: List<List<F64>> = [[0.0, 0.0, 0.0], [0.0, 1.0, 0.0], [0.0, 0.0, 0.0], [1.0, 1.0, 1.0]]
+  expect clusters_in(counts, levels, 9) == [Window { places: [1], first: 1, last: 1 }]
 }
 
 test "equal clusters come in order of center, and then of time" {
   counts: List<List<Int>> = [[4, 0, 0, 0, 4], [0, 0, 0, 0, 0], [0, 0, 0, 0, 0], [0, 0, 4, 0, 0]]
-  found = on_a_road(counts, even(counts), 9)
+  found = clusters_in(counts, even(counts), 9)
   expect found.map(window => (window.places[0], window.first)) == [(0, 0), (0, 4), (3, 2)]
 }
 
 test "each window is the model's strongest of those that are left" (seed: u64) {
   var rng = random.new(seed)
   world = random_world(edit rng).with_any_least(edit rng)
-  grid = Grid.new(world.counts, world.expected, world.allow_for)
-  windows =
-    Windows.new(grid.place_count, grid.period_count, (a, b) => world.distances[a][b], world.limits)
+  grid = grid_of(world)
+  windows = windows_of(world)
 
   var taken = List<Window>()
   for candidate in strongest(grid, windows, 99) {
@@ -76,8 +76,8 @@ test "on a long map too, each window is the strongest that's left, and ties go b
   }
 
   distances = List.filled_by(place_count, _ => List.filled_by(place_count, _ => rng.float()))
-  world = World { counts, expected: even(counts), distances, limits }
-  grid = Grid.new(counts, world.expected)
+  world = World { counts, levels: even(counts), distances, limits }
+  grid = grid_of(world)
 
   // The package's own score is used here, so that the same windows tie.
   var ranked = List<(F64, Int, Int, Int, Int, Window)>()
@@ -96,6 +96,5 @@ test "on a long map too, each window is the strongest that's left, and ties go b
     if not taken.any(other => entry.5.overlaps(other)) { taken.push(entry.5) }
   }
 
-  windows = Windows.new(place_count, period_count, (a, b) => distances[a][b], limits)
-  expect strongest(grid, windows, 999).map(candidate => candidate.window()) == taken
+  expect strongest(grid, windows_of(world), 999).map(candidate => candidate.window()) == taken
 }
