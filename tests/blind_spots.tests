@@ -1,7 +1,7 @@
 // Maps that mislead, and the ways around them that README.md gives.
 
 import clusterscan { AllowFor, Limits }
-import /test/support/scans { Scan, at_miles, summaries }
+import /test/support/scans { Scan, at_miles, counts_by, summaries }
 
 test "a year of zeros makes the next year a cluster, unless its levels are zero too" {
   set_time_limit(120s)
@@ -54,4 +54,53 @@ test "places at one spot are scanned alone if they can't all fit, unless they're
   added = Scan { counts: added_counts, levels: added_levels, limits }.run()
   expect summaries(added) == ["[0] in 0 to 0: 176 for 117.2600, score 14.5890"]
   expect added.clusters[0].probability == 0.001
+}
+
+test "a watch stretches an outbreak that has ended to the last period" {
+  counts = counts_by(6, 12, (place, period) => if place == 2 and period is 4..=5 { 40 } else { 10 })
+  limits = Limits { max_places: 2, max_periods: 8 }
+  expect summaries(Scan { counts, limits }.run())
+    == ["[2] in 4 to 5: 80 for 21.6667, score 48.4702"]
+  expect summaries(Scan { counts, limits: Limits { ..limits, ongoing_only: true } }.run())
+    == ["[2] in 4 to 11: 140 for 86.6667, score 15.9129"]
+}
+
+table despite_late_reports(allow_for: AllowFor) -> List<Text> {
+  :nothing => ["[2] in 11 to 11: 100 for 96.5278, score 0.0626"]
+  :places  => []
+  :periods => ["[2] in 11 to 11: 100 for 58.3333, score 12.3592"]
+  :both    => ["[2] in 11 to 11: 100 for 60.4317, score 10.9112"]
+}
+
+test "late reports hide a new outbreak, unless periods are allowed for" {
+  allow_for = each(AllowFor.all)
+
+  // Only half of the last period's reports are in, and place 2's events have doubled.
+  counts = counts_by(6, 12, (place, period) => if period == 11 and place != 2 { 50 } else { 100 })
+  limits = Limits { max_places: 1, max_periods: 1, ongoing_only: true }
+  expect summaries(Scan { counts, limits, allow_for }.run()) == despite_late_reports(allow_for)
+}
+
+test "only exactly equal distances tie, so their unit can change the clusters" {
+  town = Scan { counts: [[10], [10], [30], [30], [10], [10]], limits: Limits { max_places: 2 } }
+  expect summaries(town.run()) == [
+    "[2] in 0 to 0: 30 for 16.6667, score 5.4289",
+    "[3] in 0 to 0: 30 for 16.6667, score 5.4289",
+  ]
+
+  // Rounding puts place 3 nearer to place 2 than place 1 is.
+  expect summaries(Scan { ..town, spots: at_miles([0.0, 0.1, 0.2, 0.3, 0.4, 0.5]) }.run())
+    == ["[2, 3] in 0 to 0: 60 for 33.3333, score 14.8342"]
+}
+
+test "a large outbreak hides a modest one, unless it's marked as missing" {
+  var counts = List.filled(10, List.filled(1, 20)), levels = List.filled(10, List.filled(1, 1.0))
+  counts[1][0] = 40
+  expect summaries(Scan { counts }.run()) == ["[1] in 0 to 0: 40 for 22.0000, score 6.7576"]
+
+  counts[8][0] = 200
+  expect summaries(Scan { counts }.run()) == ["[8] in 0 to 0: 200 for 40.0000, score 204.3302"]
+
+  (counts[8][0], levels[8][0]) = (0, 0.0)
+  expect summaries(Scan { counts, levels }.run()) == ["[1] in 0 to 0: 40 for 22.2222, score 6.6538"]
 }

@@ -66,3 +66,22 @@ test "a refusal says what's wrong and where, and takes no random number" {
   expect refusal(Input { ..good, limits: Limits { max_places: 2, min_periods: 3 } })
     == "min_periods is more than max_periods, or than the map has"
 }
+
+test "where several things are wrong, the cells come first, then the limits and the distances" {
+  var input = Input {
+    counts: [[0, 2], [-1, 0]],
+    levels: [[1.0, 0.0], [1.0, 1.0]],
+    distances: [[-1.0, -1.0], [-1.0, -1.0]],
+    limits: Limits { max_places: 2, max_radius: -1.0, min_periods: 3 },
+  }
+
+  expect refusal(input) == "there are events at place 0, period 1, where the expected level is zero"
+  input.levels[0][1] = 1.0
+  expect refusal(input) == "the count at place 1, period 0 is negative"
+  input.counts[1][0] = 1
+  expect refusal(input) == "max_radius is negative or NaN"
+  input.limits = Limits { max_places: 2, min_periods: 3 }
+  expect refusal(input) == "min_periods is more than max_periods, or than the map has"
+  input.limits = Limits { max_places: 2 }
+  expect refusal(input) == "the distance from place 0 to place 1 is negative or NaN"
+}
