@@ -8,25 +8,15 @@
 // a nearly empty map that's almost all of them, and too many tie for a sieve to help.
 
 import parallel
-import random
 import ./grid { Grid, Tally, Total }
-import ./redistribute { keeps_totals, redistribute }
 import ./score { has_excess, score }
 import ./sieve { Sieve }
+import ./simulated/batch { Batch, LaneSet, Lanes, lane_count }
 import ./windows { Spans, Surroundings, Windows }
-
-const lane_count = 16
 
 // A sieve with a stale floor only lets more through, so it's kept until the floor has risen by
 // this.
 const sieve_growth = 1.05
-
-// A number of events for each map in a batch. Floats hold these exactly, since a grid has at most
-// 2^53, and they compare faster than Ints.
-type Lanes = [F64; lane_count]
-
-// Some of a batch's maps, with a bit for each lane.
-type LaneSet = u32
 
 // Padding a window with some fraction of the map's weight lowers its score by about that fraction,
 // or more. A score's rounding is under 2^-44 of it, so it can't make up for 2^-40.
@@ -38,24 +28,28 @@ pub fn simulated_scores(grid: Grid, windows: Windows, map_count: Size, seed: u64
   require windows.around.size == grid.place_count, windows.spans.period_count == grid.period_count
   claim result.size == map_count
 
-  // Only the periods that no window reaches are pooled, and nothing else changes.
-  claim any simulate(map, centers, spans, _, _) returned best {
+  // Only the periods that no window reaches are pooled and left out, and nothing else changes.
+  claim any simulate(drawn, centers, spans, _, _) returned best {
     early = windows.spans.early_periods()
     identical(best, result)
-      and (identical(map, grid) or map.is_pooling_of(grid, early))
+      and (identical(drawn, grid) or drawn.is_pooling_of(grid, early))
       and identical(centers, windows.around[..])
       and identical(spans.limits, windows.spans.limits)
+      and spans.period_count == grid.period_count - early
   }
 
-  // No window reaches the early periods, so a map needn't say how its events fall among them.
+  // No window reaches the early periods. So they're drawn as one, which only has to keep the
+  // totals, and they aren't searched at all.
   early = windows.spans.early_periods()
+  spans = windows.spans.without_early_periods()
   if early > 1 {
-    simulate(grid.pooled(early), windows.around, windows.spans.pooled(), map_count, seed)
+    simulate(grid.pooled(early), windows.around, spans, map_count, seed)
   } else {
-    simulate(grid, windows.around, windows.spans, map_count, seed)
+    simulate(grid, windows.around, spans, map_count, seed)
   }
 }
 
+// Draws maps from the grid, and searches as many of their last periods as the spans cover.
 fn simulate(
   grid: Grid,
   centers: [Surroundings],
@@ -63,65 +57,16 @@ fn simulate(
   map_count: Size,
   seed: u64,
 ) -> List<F64> {
-  require centers.size == grid.place_count, spans.period_count == grid.period_count
+  require centers.size == grid.place_count, spans.period_count <= grid.period_count
   claim result.size == map_count
 
-  batches = parallel.filled_by(map_count.ceil_div(lane_count), batch => {
-    first = batch * lane_count
+  batches = parallel.filled_by(map_count.ceil_div(lane_count), index => {
+    first = index * lane_count
     size = min(lane_count, map_count - first)
-    best_scores(simulate_batch(grid, seed, first, size), size, grid, centers, spans)
+    best_scores(Batch.draw(grid, spans.period_count, seed, first, size), centers, spans)
   })
 
   List.filled_by(map_count, index => batches[index / lane_count][index % lane_count])
-}
-
-// Whether a lane holds a whole map, which has exactly the observed totals.
-spec fn holds_a_map(cells: [Lanes], lane: Int, grid: Grid) -> Bool {
-  any counts: List<Int> {
-    is_redistribution(counts, grid) and lane_is(cells, lane, counts)
-  }
-}
-
-spec fn is_redistribution(counts: [Int], grid: Grid) -> Bool {
-  counts.sum() == grid.counts.sum()
-    and counts.size == grid.counts.size
-    and keeps_totals(counts, grid)
-    and every cell, count in counts { count >= 0 and (count == 0 or grid.shares[cell] > 0) }
-}
-
-spec fn lane_is(cells: [Lanes], lane: Int, counts: [Int]) -> Bool {
-  0 <= lane < lane_count
-    and cells.size == counts.size
-    and every cell, count in counts { identical(cells[cell][lane], F64(count)) }
-}
-
-// Returns each cell's events in the maps from `first` on. Lanes beyond `size` are left empty.
-fn simulate_batch(grid: Grid, seed: u64, first: Int, size: Int) -> List<Lanes> {
-  proved require size <= lane_count
-  claim every lane in 0..size { holds_a_map(result, lane, grid) }
-
-  var cells = List.filled(grid.counts.size, [0.0; lane_count])
-  for lane in 0..size {
-    // Filling one lane leaves the earlier ones as they were.
-    invariant every done in 0..lane { holds_a_map(cells, done, grid) }
-
-    var rng = random.stream(seed, first + lane)
-    fill_lane(edit cells, lane, redistribute(grid, edit rng))
-  }
-
-  cells
-}
-
-fn fill_lane(edit cells: [Lanes], lane: Int, counts: [Int]) {
-  proved require 0 <= lane < lane_count and cells.size == counts.size
-  claim lane_is(cells, lane, counts)
-  claim every cell in 0..cells.size {
-    every other in 0..lane_count {
-      other == lane or identical(cells[cell][other], (old cells)[cell][other])
-    }
-  }
-
-  for cell, count in counts { cells[cell][lane] = F64(count) }
 }
 
 // A cell's rough weight, and the maps in which it's more than padding. They're kept together, since
@@ -147,23 +92,17 @@ fn outline(events: Lanes, weight: i128, total: Total) -> Outline {
 // The best score so far in each of a batch's maps, and a sieve whose floor is above none of them.
 type Leaderboard { total: Total, size: Size, scores: Lanes, sieve: Sieve }
 
-// The exact weight of a center's `nearest` places before each period, apart from the skipped ones.
-// It only holds the first `added` of them, and catches up when a window needs more.
-type ExactWeights {
-  grid: read Grid,
-  nearest: [Int],
-  skipped: Size,
-  added: Size = 0,
-  before: List<i128> = [],
-}
+// The exact weight of a center's `nearest` places before each period. It only holds the first
+// `added` of them, and catches up when a window needs more.
+type ExactWeights { batch: read Batch, nearest: [Int], added: Size = 0, before: List<i128> = [] }
 
 fn ExactWeights.weigh(edit self, place_count: Size, start: Int, end: Int) -> i128 {
-  @before.grow_to(@grid.period_count + 1, 0)
+  @before.grow_to(@batch.period_count + 1, 0)
   for place in @nearest[@added..place_count] {
     var so_far: i128 = 0
-    for at, weight in @grid.weights.chunk(place, @grid.period_count)[@skipped..] {
+    for period, weight in @batch.weights_at(place) {
       so_far += weight
-      @before[@skipped + at + 1] += so_far
+      @before[period + 1] += so_far
     }
   }
 
@@ -171,38 +110,29 @@ fn ExactWeights.weigh(edit self, place_count: Size, start: Int, end: Int) -> i12
   @before[end] - @before[start]
 }
 
-simd fn best_scores(
-  cells: [Lanes],
-  size: Size,
-  grid: Grid,
-  centers: [Surroundings],
-  spans: Spans,
-) -> List<F64> {
-  // Every map that's searched has exactly the observed number of events, and so does each of its
-  // places or periods that's allowed for.
-  proved require every lane in 0..size { holds_a_map(cells, lane, grid) }
-  proved require centers.size == grid.place_count and spans.period_count == grid.period_count
-  claim result.size == size
+simd fn best_scores(batch: Batch, centers: [Surroundings], spans: Spans) -> List<F64> {
+  proved require centers.size == batch.grid.place_count and spans.period_count == batch.period_count
+  claim result.size == batch.size
 
-  var board = Leaderboard {
-    total: grid.total,
-    size,
-    scores: [0.0; lane_count],
-    sieve: Sieve.new(0.0, grid.total),
+  (total, size, period_count) = (batch.grid.total, batch.size, batch.period_count)
+  var board = Leaderboard { total, size, scores: [0.0; lane_count], sieve: Sieve.new(0.0, total) }
+
+  var outlines = List<Outline>()
+  outlines.reserve(centers.size * period_count)
+  for place in 0..centers.size {
+    weights = batch.weights_at(place)
+    for period, events in batch.events_at(place) {
+      outlines.push(outline(events, weights[period], total))
+    }
   }
 
-  period_count = grid.period_count
-  skipped = spans.early_periods()
-  outlines =
-    List.filled_by(cells.size, cell => outline(cells[cell], grid.weights[cell], grid.total))
-
-  // What the neighborhood holds before each period, apart from the skipped ones.
+  // What the neighborhood holds before each period.
   var events_before = List.filled(period_count + 1, [0.0; lane_count])
   var boundaries = List.filled(period_count + 1, Boundary {})
   for around in centers {
     events_before.fill([0.0; lane_count])
     boundaries.fill(Boundary {})
-    var exact = ExactWeights { grid, nearest: around.nearest, skipped }
+    var exact = ExactWeights { batch, nearest: around.nearest }
 
     var added = 0
     for neighborhood in around.neighborhoods {
@@ -210,10 +140,10 @@ simd fn best_scores(
       var grown: LaneSet = 0
       for place in around.nearest[added..neighborhood.size] {
         grown |= add_place(
-          edit events_before[skipped + 1..],
-          edit boundaries[skipped + 1..],
-          cells.chunk(place, period_count)[skipped..],
-          outlines.chunk(place, period_count)[skipped..],
+          edit events_before[1..],
+          edit boundaries[1..],
+          batch.events_at(place),
+          outlines.chunk(place, period_count),
         )
       }
 

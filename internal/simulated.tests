@@ -1,4 +1,6 @@
+import random
 import ./model { is_close, random_world }
+import ./redistribute { redistribute }
 import ./replay { grid_of, simulated_cells, windows_of }
 import ./grid { AllowFor }
 import ./totals { plain_total }

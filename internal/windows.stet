@@ -317,9 +317,9 @@ pub fn Spans.early_periods(self) -> Size {
   @first_start(@first_end())
 }
 
-// The same spans, on a map whose early periods have been added into one.
-pub fn Spans.pooled(self) -> Spans {
-  Spans { ..self, period_count: @period_count - @early_periods() + 1 }
+// The same spans, on a map that has only the periods that they can reach.
+pub fn Spans.without_early_periods(self) -> Spans {
+  Spans { ..self, period_count: @period_count - @early_periods() }
 }
 
 // The allowed starts for an end are `first_start(end)..=last_start(end)`.
