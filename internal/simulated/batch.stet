@@ -13,6 +13,8 @@ pub type Lanes = [F64; lane_count]
 // Some of a batch's maps, with a bit for each lane.
 pub type LaneSet = u32
 
+pub const every_lane = LaneSet.max_value()
+
 // The last `period_count` periods of `size` maps, which are drawn in full from the grid. A search
 // sees only those periods, and numbers them from 0. The lanes beyond `size` are empty.
 pub type Batch {
@@ -43,10 +45,10 @@ pub fn Batch.draw(grid: Grid, period_count: Size, seed: u64, first: Size, size: 
 }
 
 // A place's events in each period.
-pub fn Batch.events_at(self, place: Size) -> [Lanes] { @cells.chunk(place, @period_count) }
+pub inline fn Batch.events_at(self, place: Size) -> [Lanes] { @cells.chunk(place, @period_count) }
 
 // A place's weight in each period, which is the same in every map.
-pub fn Batch.weights_at(self, place: Size) -> [i128] {
+pub inline fn Batch.weights_at(self, place: Size) -> [i128] {
   @grid.weights.chunk(place, @grid.period_count).last_items(@period_count)
 }
 
