@@ -122,7 +122,9 @@ fn Sector.is_on(self, windows: Windows) -> Bool {
     and windows.spans.first_end() <= @first_end <= @last_end <= windows.spans.period_count
 }
 
-// A sector is as long as this many of the shortest spans.
+// A sector is as long as this many of the shortest spans. No answer depends on it. Shorter sectors
+// need more leaders, and each adds up the periods before it again. Longer ones hold more clusters,
+// and are searched again for each. Listing every cluster took a third longer with 1 or with 64.
 const spans_in_a_sector = 16
 
 // The strongest window that a sector had open when it was last searched.
@@ -167,22 +169,22 @@ pub fn strongest(grid: Grid, windows: Windows, max_count: Size) -> List<Candidat
   found
 }
 
+// All that decides which of two windows is reported first.
+data Rank { score: F64, place_count: Int, center: Size, start: Int, end: Int }
+
 // Among equal scores the tighter window wins, so that a cluster isn't padded with cells where
-// nothing is expected. After that, the one that was found first wins.
-fn Candidate.is_beaten_by(self, rival_score: F64, place_count: Int, period_count: Int) -> Bool {
-  rival_score > @score
-    or rival_score == @score and (place_count, period_count) < (@places.size, @end - @start)
+// nothing is expected. After that, the lower center does, and then the earlier span.
+fn Rank.is_above(self, other: Rank) -> Bool {
+  @score > other.score or @score == other.score and @tie_key() < other.tie_key()
 }
 
-// After the same rules, the lower center comes first, and then the earlier span.
-fn comes_first(a: Leader, b: Leader) -> Bool {
-  a.best.score > b.best.score
-    or a.best.score == b.best.score and a.best.tie_key() < b.best.tie_key()
+fn Rank.tie_key(self) -> (Int, Int, Int, Int) { (@place_count, @end - @start, @center, @start) }
+
+fn Candidate.rank(self) -> Rank {
+  Rank { score: @score, place_count: @places.size, center: @center, start: @start, end: @end }
 }
 
-fn Candidate.tie_key(self) -> (Int, Int, Int, Int) {
-  (@places.size, @end - @start, @center, @start)
-}
+fn comes_first(a: Leader, b: Leader) -> Bool { a.best.rank().is_above(b.best.rank()) }
 
 fn all_sectors(windows: Windows) -> List<Sector> {
   claim every sector in result { sector.is_on(windows) }
@@ -356,9 +358,10 @@ fn try_spans(
 
       // Put this way, not even a NaN could become the best, which nothing would then beat.
       if not (strength > 0.0) { continue }
-      if best is some(held) and not held.is_beaten_by(strength, neighborhood.size, end - start) {
-        continue
-      }
+
+      // A candidate has its own list of places, so one is only made for a window that wins.
+      rank = Rank { score: strength, place_count: places.size, center: sector.center, start, end }
+      if best is some(held) and not rank.is_above(held.rank()) { continue }
 
       rival = Candidate {
         center: sector.center,
