@@ -248,8 +248,66 @@ fn remove_overlapping(edit leaders: Heap<Leader>, taken: Taken) -> List<Sector> 
   sectors
 }
 
-// What a neighborhood holds from some period, the `origin`, up to a later one.
-data Running { events: Int = 0, weight: i128 = 0, taken_cells: Int = 0 }
+// What a neighborhood holds over some periods.
+data Contents { events: Int = 0, weight: i128 = 0, taken_cells: Int = 0 }
+
+// What a neighborhood holds from the `origin` up to each period in turn, starting with the origin
+// itself.
+data RunningTotals { origin: Size, totals: List<Contents> }
+
+// Empty totals, for just the periods that the sector's spans cover.
+fn RunningTotals.new(sector: Sector, spans: Spans) -> RunningTotals {
+  origin = spans.first_start(sector.first_end)
+  RunningTotals { origin, totals: List.filled(sector.last_end - origin + 1, Contents {}) }
+}
+
+fn RunningTotals.before(self, period: Int) -> Contents { @totals[period - @origin] }
+
+fn RunningTotals.between(self, start: Int, end: Int) -> Contents {
+  (at_start, at_end) = (@before(start), @before(end))
+  Contents {
+    events: at_end.events - at_start.events,
+    weight: at_end.weight - at_start.weight,
+    taken_cells: at_end.taken_cells - at_start.taken_cells,
+  }
+}
+
+fn RunningTotals.add_place(edit self, place: Size, grid: Grid, taken: Taken) {
+  proved require place < grid.place_count and @origin <= @last_end() <= grid.period_count
+  claim @origin == old @origin and @last_end() == (old self).last_end()
+  claim every end in @origin..=@last_end() {
+    (was, now) = ((old self).before(end), @before(end))
+    now.events == was.events + grid.span_sum(grid.counts, place, @origin, end)
+      and now.weight == was.weight + grid.span_sum(grid.weights, place, @origin, end)
+  }
+
+  claim every period in @origin..@last_end() {
+    (was, now) = ((old self).taken_in(period), @taken_in(period))
+    now >= was and (now > was) == is_taken(place, period, taken.found)
+  }
+
+  var so_far = Contents {}
+  for at in 0..@totals.size - 1 {
+    invariant so_far.events == grid.span_sum(grid.counts, place, @origin, @origin + at)
+    invariant so_far.weight == grid.span_sum(grid.weights, place, @origin, @origin + at)
+
+    invariant so_far.taken_cells == @totals[at].taken_cells - (old @totals)[at].taken_cells
+    invariant every done in @origin..@origin + at {
+      @taken_in(done) == (old self).taken_in(done) + Int(taken.cells[place][done])
+    }
+
+    period = @origin + at
+    cell = place * grid.period_count + period
+    so_far.events += grid.counts[cell]
+    so_far.weight += grid.weights[cell]
+    so_far.taken_cells += Int(taken.cells[place][period])
+
+    edit total = @totals[at + 1]
+    total.events += so_far.events
+    total.weight += so_far.weight
+    total.taken_cells += so_far.taken_cells
+  }
+}
 
 // The strongest window in one sector that overlaps none of those taken.
 fn best_in(sector: Sector, grid: Grid, windows: Windows, taken: Taken) -> Candidate? {
@@ -259,8 +317,7 @@ fn best_in(sector: Sector, grid: Grid, windows: Windows, taken: Taken) -> Candid
   claim leads(result, sector, grid, windows, taken.found)
 
   around = windows.around[sector.center]
-  origin = windows.spans.first_start(sector.first_end)
-  var before = List.filled(sector.last_end - origin + 1, Running {})
+  var running = RunningTotals.new(sector, windows.spans)
   var best: Candidate? = none, added = 0
   for done, neighborhood in around.neighborhoods {
     invariant added == if done == 0 { 0 } else { around.neighborhoods[done - 1].size }
@@ -275,23 +332,14 @@ fn best_in(sector: Sector, grid: Grid, windows: Windows, taken: Taken) -> Candid
 
     for at, place in around.nearest[added..neighborhood.size] {
       // The totals are those of the places that have been added so far.
-      invariant are_running_totals(before, origin, around.nearest[..added + at], grid)
+      invariant running.are_of(around.nearest[..added + at], grid)
 
-      add_place(edit before, origin, place, grid, taken)
+      running.add_place(place, grid, taken)
     }
 
     added = neighborhood.size
-    try_spans(edit best, sector, neighborhood, before, origin, grid, windows)
-    proof open_rivals_were_tried(
-      score_of(best),
-      sector,
-      added,
-      before,
-      origin,
-      grid,
-      windows,
-      taken.found,
-    )
+    try_spans(edit best, sector, neighborhood, running, grid, windows)
+    proof open_rivals_were_tried(score_of(best), sector, added, running, grid, windows, taken.found)
   }
 
   best
@@ -303,24 +351,20 @@ fn try_spans(
   edit best: Candidate?,
   sector: Sector,
   neighborhood: Neighborhood,
-  before: [Running],
-  origin: Size,
+  running: RunningTotals,
   grid: Grid,
   windows: Windows,
 ) {
   spec around = windows.around[sector.center]
 
   proved require windows.fit(grid) and sector.is_on(windows)
-  proved require origin == windows.spans.first_start(sector.first_end)
-  proved require before.size == sector.last_end - origin + 1
+  proved require running.fit(sector, windows.spans)
   proved require any each in around.neighborhoods { identical(each, neighborhood) }
-  proved require are_running_totals(before, origin, around.nearest[..neighborhood.size], grid)
+  proved require running.are_of(around.nearest[..neighborhood.size], grid)
   proved require is_reportable(best, grid, windows)
   claim is_reportable(best, grid, windows) and score_of(best) >= score_of(old best)
-  claim are_settled(
+  claim running.are_settled(
     score_of(best),
-    before,
-    origin,
     sector.first_end,
     sector.last_end + 1,
     windows.spans,
@@ -330,30 +374,25 @@ fn try_spans(
   places = windows.around[sector.center].nearest[..neighborhood.size]
   spans = windows.spans
   for end in sector.first_end..sector.last_end + 1 {
-    invariant are_settled(score_of(best), before, origin, sector.first_end, end, spans, grid.total)
+    invariant running.are_settled(score_of(best), sector.first_end, end, spans, grid.total)
 
     spec top = score_of(best)
     for start in spans.first_start(end)..spans.last_start(end) + 1 {
       invariant is_reportable(best, grid, windows) and score_of(best) >= top
       invariant every earlier in 0..start {
         if allows(spans, earlier, end) {
-          is_settled(score_of(best), before, earlier - origin, end - origin, spans, grid.total)
+          running.is_settled(score_of(best), earlier, end, spans, grid.total)
         }
       }
 
-      (at_start, at_end) = (before[start - origin], before[end - origin])
-      if at_end.taken_cells > at_start.taken_cells { continue }
+      inside = running.between(start, end)
+      if inside.taken_cells > 0 or inside.events < spans.limits.min_events { continue }
 
-      tally = Tally {
-        events: at_end.events - at_start.events,
-        weight: at_end.weight - at_start.weight,
-      }
-
-      if tally.events < spans.limits.min_events { continue }
+      tally = Tally { events: inside.events, weight: inside.weight }
 
       // Both halves of the tally are differences of running totals.
-      proof span_sums_subtract(grid, grid.counts, places, origin, start, end)
-      proof span_sums_subtract(grid, grid.weights, places, origin, start, end)
+      proof span_sums_subtract(grid, grid.counts, places, running.origin, start, end)
+      proof span_sums_subtract(grid, grid.weights, places, running.origin, start, end)
       strength = score(tally, grid.total)
 
       // Put this way, not even a NaN could become the best, which nothing would then beat.
@@ -375,40 +414,5 @@ fn try_spans(
 
       best = rival
     }
-  }
-}
-
-fn add_place(edit before: [Running], origin: Size, place: Size, grid: Grid, taken: Taken) {
-  proved require place < grid.place_count and 1 <= before.size <= grid.period_count - origin + 1
-  claim every at, running in before {
-    running.events
-        == (old before)[at].events + grid.span_sum(grid.counts, place, origin, origin + at)
-      and running.weight
-        == (old before)[at].weight + grid.span_sum(grid.weights, place, origin, origin + at)
-  }
-
-  claim every at in 0..before.size - 1 {
-    taken_in(before, at) >= taken_in(old before, at)
-      and (taken_in(before, at) > taken_in(old before, at))
-        == is_taken(place, origin + at, taken.found)
-  }
-
-  var so_far = Running {}
-  for at in 0..before.size - 1 {
-    invariant so_far.events == grid.span_sum(grid.counts, place, origin, origin + at)
-    invariant so_far.weight == grid.span_sum(grid.weights, place, origin, origin + at)
-
-    invariant so_far.taken_cells == before[at].taken_cells - (old before)[at].taken_cells
-
-    period = origin + at
-    cell = place * grid.period_count + period
-    so_far.events += grid.counts[cell]
-    so_far.weight += grid.weights[cell]
-    so_far.taken_cells += Int(taken.cells[place][period])
-
-    edit running = before[at + 1]
-    running.events += so_far.events
-    running.weight += so_far.weight
-    running.taken_cells += so_far.taken_cells
   }
 }

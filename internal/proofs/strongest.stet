@@ -75,11 +75,19 @@ spec fn cover(
     }
 }
 
-spec fn are_running_totals(before: [Running], origin: Int, places: [Int], grid: Grid) -> Bool {
-  every at, running in before {
-    running.events == places.sum(place => grid.span_sum(grid.counts, place, origin, origin + at))
-      and running.weight
-        == places.sum(place => grid.span_sum(grid.weights, place, origin, origin + at))
+// The latest period that there's a total before.
+spec fn RunningTotals.last_end(self) -> Int { @origin + @totals.size - 1 }
+
+// The totals run from the start of the sector's earliest span to the end of its latest.
+spec fn RunningTotals.fit(self, sector: Sector, spans: Spans) -> Bool {
+  @origin == spans.first_start(sector.first_end) and @last_end() == sector.last_end
+}
+
+spec fn RunningTotals.are_of(self, places: [Int], grid: Grid) -> Bool {
+  every end in @origin..=@last_end() {
+    @before(end).events == places.sum(place => grid.span_sum(grid.counts, place, @origin, end))
+      and @before(end).weight
+        == places.sum(place => grid.span_sum(grid.weights, place, @origin, end))
   }
 }
 
@@ -89,21 +97,20 @@ spec fn is_taken(place: Int, period: Int, taken: [Candidate]) -> Bool {
   }
 }
 
-spec fn taken_in(before: [Running], at: Int) -> Int {
-  if 0 <= at < before.size - 1 { before[at + 1].taken_cells - before[at].taken_cells } else { 0 }
+spec fn RunningTotals.taken_in(self, period: Int) -> Int {
+  if @origin <= period < @last_end() {
+    @before(period + 1).taken_cells - @before(period).taken_cells
+  } else {
+    0
+  }
 }
 
 // The count of taken cells never falls, and it only rises in a period where one of the places is
 // taken.
-spec fn counts_taken_cells(
-  before: [Running],
-  origin: Int,
-  places: [Int],
-  taken: [Candidate],
-) -> Bool {
-  every at in 0..before.size - 1 {
-    taken_in(before, at) >= 0
-      and (taken_in(before, at) > 0) == any place in places { is_taken(place, origin + at, taken) }
+spec fn RunningTotals.count_taken_cells(self, places: [Int], taken: [Candidate]) -> Bool {
+  every period in @origin..@last_end() {
+    @taken_in(period) >= 0
+      and (@taken_in(period) > 0) == any place in places { is_taken(place, period, taken) }
   }
 }
 
@@ -114,31 +121,31 @@ spec fn allows(spans: Spans, start: Int, end: Int) -> Bool {
     and (not spans.limits.ongoing_only or end == spans.period_count)
 }
 
-// The span has a taken cell or too few events, or it scores no more than `top`. Its start and end
-// count from the origin.
-spec fn is_settled(
+// The span has a taken cell or too few events, or it scores no more than `top`.
+spec fn RunningTotals.is_settled(
+  self,
   top: F64,
-  before: [Running],
   start: Int,
   end: Int,
   spans: Spans,
   total: Total,
 ) -> Bool {
-  0 <= start <= end < before.size
-    and (before[end].taken_cells > before[start].taken_cells or every tally: Tally {
-      if tally.events == before[end].events - before[start].events
-          and tally.weight == before[end].weight - before[start].weight
-          and tally.events >= spans.limits.min_events {
-        not (score(tally, total) > top)
-      }
-    })
+  if not (@origin <= start <= end <= @last_end()) { return false }
+
+  (at_start, at_end) = (@before(start), @before(end))
+  at_end.taken_cells > at_start.taken_cells or every tally: Tally {
+    if tally.events == at_end.events - at_start.events
+        and tally.weight == at_end.weight - at_start.weight
+        and tally.events >= spans.limits.min_events {
+      not (score(tally, total) > top)
+    }
+  }
 }
 
 // Every allowed span whose end is in `first_end..next_end` is settled.
-spec fn are_settled(
+spec fn RunningTotals.are_settled(
+  self,
   top: F64,
-  before: [Running],
-  origin: Int,
   first_end: Int,
   next_end: Int,
   spans: Spans,
@@ -146,9 +153,7 @@ spec fn are_settled(
 ) -> Bool {
   every end in first_end..next_end {
     every start in 0..end {
-      if allows(spans, start, end) {
-        is_settled(top, before, start - origin, end - origin, spans, total)
-      }
+      if allows(spans, start, end) { @is_settled(top, start, end, spans, total) }
     }
   }
 }
@@ -174,6 +179,14 @@ proof fn span_sums_subtract(
   }
 }
 
+proof fn free_periods_add_up(running: RunningTotals, start: Int, end: Int) {
+  require running.origin <= start <= end <= running.last_end()
+  require every period in start..end { running.taken_in(period) == 0 }
+  claim running.before(end).taken_cells == running.before(start).taken_cells
+
+  if start < end { free_periods_add_up(running, start, end - 1) }
+}
+
 proof fn the_first_leader_is_unbeaten(
   leaders: [Leader],
   grid: Grid,
@@ -193,28 +206,18 @@ proof fn open_rivals_were_tried(
   top: F64,
   sector: Sector,
   size: Int,
-  before: [Running],
-  origin: Int,
+  running: RunningTotals,
   grid: Grid,
   windows: Windows,
   taken: [Candidate],
 ) {
   spec nearest = windows.around[sector.center].nearest
+  spec spans = windows.spans
 
   require windows.fit(grid), sector.is_on(windows), 0 <= size <= nearest.size
-  require origin == windows.spans.first_start(sector.first_end)
-  require before.size == sector.last_end - origin + 1
-  require are_running_totals(before, origin, nearest[..size], grid)
-  require counts_taken_cells(before, origin, nearest[..size], taken)
-  require are_settled(
-    top,
-    before,
-    origin,
-    sector.first_end,
-    sector.last_end + 1,
-    windows.spans,
-    grid.total,
-  )
+  require running.fit(sector, spans), running.are_of(nearest[..size], grid)
+  require running.count_taken_cells(nearest[..size], taken)
+  require running.are_settled(top, sector.first_end, sector.last_end + 1, spans, grid.total)
 
   claim every rival: Candidate {
     if sector.holds(rival) and rival.places.size == size and rival.is_open(grid, windows, taken) {
@@ -222,18 +225,11 @@ proof fn open_rivals_were_tried(
     }
   } by {
     // The rival is this neighborhood over an allowed span with no taken cell, so it was scored.
-    prove rival.places == nearest[..size] and allows(windows.spans, rival.start, rival.end)
-    prove every at in rival.start - origin..rival.end - origin { taken_in(before, at) == 0 }
-    prove before[rival.end - origin].taken_cells == before[rival.start - origin].taken_cells
-    span_sums_subtract(grid, grid.counts, rival.places, origin, rival.start, rival.end)
-    span_sums_subtract(grid, grid.weights, rival.places, origin, rival.start, rival.end)
-    prove is_settled(
-      top,
-      before,
-      rival.start - origin,
-      rival.end - origin,
-      windows.spans,
-      grid.total,
-    )
+    prove rival.places == nearest[..size] and allows(spans, rival.start, rival.end)
+    prove every period in rival.start..rival.end { running.taken_in(period) == 0 }
+    free_periods_add_up(running, rival.start, rival.end)
+    span_sums_subtract(grid, grid.counts, rival.places, running.origin, rival.start, rival.end)
+    span_sums_subtract(grid, grid.weights, rival.places, running.origin, rival.start, rival.end)
+    prove running.is_settled(top, rival.start, rival.end, spans, grid.total)
   }
 }
