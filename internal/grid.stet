@@ -8,6 +8,7 @@ import ./layout {
   sum_by_index, sum_in_any_order,
 }
 import ./problem { Cell, Problem }
+import ./tally { Tally, Total }
 import ./weighing {
   Weighing, are_checked, are_placed, balances_periods, balances_places, pooling_keeps_events_placed,
   pooling_keeps_the_balance, weigh_by_period, weigh_by_place, weigh_by_totals, weigh_together,
@@ -18,24 +19,6 @@ pub const max_events = 1 << 53
 
 // Which differences a scan takes as given, and so doesn't look for.
 pub type AllowFor = nothing | places | periods | both
-
-// The events and the weight in some set of cells.
-pub data Tally { events: Int, weight: i128 }
-
-// The whole map's tally. Its `rate` is the same ratio of events to weight, in numbers that are
-// small enough for `events * rate.weight` to fit in an i128.
-pub data Total { events: Int, weight: i128, rate: Tally }
-
-// Whether a window expects exactly the events that it has.
-pub spec fn Total.is_even(self, window: Tally) -> Bool {
-  window.events * @rate.weight == @rate.events * window.weight
-}
-
-// How many of a weight's low bits have to go for any sum of them to fit in an Int.
-pub fn Total.spare_bits(self) -> Int { 64 - u64(@weight >> 63).leading_zeros() }
-
-// A weight without those bits. It's rounded down, so it can only make a window look stronger.
-pub fn Total.rough(self, weight: i128) -> Int { Int(weight >> @spare_bits()) }
 
 // Each list holds all of place 0's periods, then all of place 1's, and so on.
 pub type Grid {

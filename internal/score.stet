@@ -1,6 +1,6 @@
 // Kulldorff's scan statistic for Poisson counts.
 
-import ./grid { Tally, Total }
+import ./tally { Tally, Total }
 
 // The share of all the events that goes with this much weight.
 pub fn expected_events(weight: i128, total: Total) -> F64 {

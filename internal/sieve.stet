@@ -8,8 +8,8 @@
 // A batch of maps shares one floor, which can be far below some of their best scores, as when few
 // windows have enough events. So what gets through is then tried against its own map's best.
 
-import ./grid { Tally, Total }
 import ./score { score }
+import ./tally { Tally, Total }
 
 // The lines are drawn for a slightly lower floor, which leaves room for rounding in the scores.
 const floor_margin = 0.999
@@ -29,12 +29,18 @@ pub type Sieve {
   rate: F64,
 }
 
+// How many of a weight's low bits have to go for any sum of them to fit in an Int.
+fn spare_bits(total: Total) -> Int { 64 - u64(total.weight >> 63).leading_zeros() }
+
+// A weight without those bits. It's rounded down, so it can only make a window look stronger.
+pub fn rough(weight: i128, total: Total) -> Int { Int(weight >> spare_bits(total)) }
+
 pub fn Sieve.new(floor: F64, total: Total) -> Sieve {
-  whole = total.rough(total.weight)
+  whole = rough(total.weight, total)
   var lines = [Line {}; 65], from_weight = 0, from_events = 0
   while from_weight < whole {
     weight = from_weight + min(max(1, from_weight), whole - from_weight)
-    exact_weight = i128(weight) << total.spare_bits()
+    exact_weight = i128(weight) << spare_bits(total)
     events = most_events(exact_weight, from_events, floor * floor_margin, total)
     slope = slope_margin * F64(events - from_events) / F64(weight - from_weight)
     lines[line_index(from_weight)] = Line { from_weight, events: F64(from_events), slope }
@@ -42,7 +48,7 @@ pub fn Sieve.new(floor: F64, total: Total) -> Sieve {
   }
 
   all_events = F64(total.events)
-  rate = slope_margin * (all_events / F64(total.weight)).ldexp(total.spare_bits())
+  rate = slope_margin * (all_events / F64(total.weight)).ldexp(spare_bits(total))
   Sieve { floor, lines, all_events, rate }
 }
 

@@ -40,7 +40,7 @@ test "a rough weight rules out no window whose exact weight scores above the flo
     even = any_magnitude(events, edit rng) * unit
     part = even >> rng.below(80)
     for weight in [even, even - 1, part, total.weight - part, total.weight] {
-      most = sieve.threshold(total.rough(weight)).to_int_clamped(0, events)
+      most = sieve.threshold(rough(weight, total)).to_int_clamped(0, events)
       expect score(Tally { events: most, weight }, total) <= floor
     }
   }
@@ -65,7 +65,7 @@ test "a window may beat any best that's no higher than its own score" (seed: u64
         window = Tally { events: min(events, expected + extra), weight }
         own = score(window, total)
         best = if rng.chance(0.2) { 0.0 } else { own }
-        expect own == 0.0 or sieve.may_beat(best, F64(window.events), total.rough(weight))
+        expect own == 0.0 or sieve.may_beat(best, F64(window.events), rough(weight, total))
       }
     }
   }

@@ -1,9 +1,10 @@
 import random
-import ./grid { AllowFor, Tally }
+import ./grid { AllowFor }
 import ./model { is_close, random_world }
 import ./redistribute { redistribute }
 import ./replay { grid_of, simulated_cells, windows_of }
 import ./score { score }
+import ./tally { Tally }
 import ./windows { Limits }
 
 // Scores every window of one map, adding up its cells afresh each time.

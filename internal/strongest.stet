@@ -3,8 +3,9 @@
 part proofs/strongest
 
 import parallel
-import ./grid { Grid, Tally, Total }
+import ./grid { Grid }
 import ./score { score }
+import ./tally { Tally, Total }
 import ./windows { Neighborhood, Spans, Windows }
 
 // A window that has more events than expected. It covers the periods `start..end`.

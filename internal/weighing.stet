@@ -2,13 +2,13 @@
 
 part proofs/weighing
 
-import ./grid { Tally }
 import ./layout {
   cell_at, column, column_of, columns_add_up, every_cell_has_a_place, is_pooled,
   pooling_keeps_columns, pooling_keeps_rows, join_columns, join_rows, period_totals, place_totals,
   row_of, rows_add_up, rows_hold_their_cells, totals_add_up,
 }
-import ./weights { apportion, event_weight, to_shares }
+import ./shares { to_shares }
+import ./tally { Tally }
 
 // Each cell's share and weight, and the rate of events to weight.
 pub data Weighing { shares: List<Int>, weights: List<i128>, rate: Tally }
@@ -117,4 +117,47 @@ pub fn weigh_by_totals(counts: [Int], place_count: Size, period_count: Size) -> 
   proof products_balance(counts, weights, rate, in_places, in_periods)
   proof places_balance_the_map(counts, weights, rate, place_count, period_count)
   Weighing { shares: List.filled(counts.size, 1), weights, rate }
+}
+
+// The weight of one expected event, where places or periods have totals of their own. It's far
+// finer than one event's shares, and 2^53 times it fits in an i128.
+const event_weight: i128 = 1 << 72
+
+// Divides the weight of some events in proportion to the shares. It's the running totals that are
+// rounded, so the weights add up exactly, and so does any run of them that expects whole events.
+fn apportion(events: Int, shares: [Int]) -> List<i128> {
+  claim result.size == shares.size
+  claim result.sum() == events * event_weight
+  claim if events >= 0 and shares.all(share => share >= 0) {
+    every weight in result { weight >= 0 }
+  }
+
+  if events == 0 { return List.filled(shares.size, 0) }
+
+  all_shares = shares.sum()
+  if all_shares <= 0 { panic("where there are events, there's a share") }
+
+  // Dividing this first keeps each product within an i128, which is far faster to divide.
+  whole = events * event_weight
+  (per_share, left_over) = (whole.floor_div(all_shares), whole.floor_mod(all_shares))
+
+  var weights = List<i128>(), shares_so_far = 0, weight_so_far: i128 = 0
+  for at, share in shares {
+    invariant if events >= 0 and shares.all(each => each >= 0) {
+      every weight in weights { weight >= 0 }
+    }
+
+    invariant shares_so_far == shares[..at].sum() and weight_so_far == weights.sum()
+    invariant weight_so_far * all_shares
+      <= events * event_weight * shares_so_far
+      < (weight_so_far + 1) * all_shares
+
+    shares_so_far += share
+    through = per_share * shares_so_far + (left_over * shares_so_far).floor_div(all_shares)
+    prove if events >= 0 and share >= 0 { through >= weight_so_far }
+    weights.push(through - weight_so_far)
+    weight_so_far = through
+  }
+
+  weights
 }

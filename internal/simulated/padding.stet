@@ -6,7 +6,7 @@
 // cells do if any of them does. A window is padded if it has an edge that doesn't contribute, and
 // that it could lose and still be allowed.
 
-import ../grid { Total }
+import ../tally { Total }
 import ../windows { Spans }
 import ./batch { LaneSet, Lanes, every_lane, lane_count }
 

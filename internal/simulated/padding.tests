@@ -1,6 +1,6 @@
 import random
-import ../grid { Tally }
 import ../score { score }
+import ../tally { Tally }
 import ../totals { plain_total }
 
 test "padding that isn't faint never raises a score, at any magnitude" (seed: u64) {

@@ -1,6 +1,7 @@
 // Keeps running totals for a neighborhood as it grows, in all of a batch's maps at once. What it
 // holds over any span is then the difference of two of them.
 
+import ../sieve { rough }
 import ./batch { Batch, LaneSet, Lanes, lane_count }
 import ./padding { Edges, contribution }
 
@@ -39,7 +40,7 @@ pub fn RunningTotals.new(batch: Batch) -> RunningTotals {
     weights = batch.weights_at(place)
     for period, events in batch.events_at(place) {
       outlines.push(Outline {
-        rough_weight: total.rough(weights[period]),
+        rough_weight: rough(weights[period], total),
         contribution: contribution(events, weights[period], total),
       })
     }

@@ -3,9 +3,9 @@
 // The maps share each window's rough weight. The few windows that get through a sieve, and aren't
 // padded, are the only ones that are weighed exactly and scored.
 
-import ../grid { Tally, Total }
 import ../score { has_excess, score }
 import ../sieve { Sieve }
+import ../tally { Tally, Total }
 import ../windows { Spans, Surroundings }
 import ./batch { Batch, LaneSet, Lanes, lane_count }
 import ./running { RunningTotals }
