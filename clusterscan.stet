@@ -14,14 +14,12 @@ part proofs/clusterscan
 
 import random { Rng }
 import ./internal/discs { are_distinct_places, are_valid_distances, is_disc }
-import ./internal/grid {
-  Grid, are_valid_counts, are_valid_tables, even_levels, events_in, rows_hold_the_tally,
-  whole_periods_are_even, whole_places_are_even,
-}
+import ./internal/grid { Grid, rows_hold_the_tally, whole_periods_are_even, whole_places_are_even }
 import ./internal/problem
 import ./internal/score { excess_events, expected_events }
 import ./internal/simulated { simulated_scores }
 import ./internal/strongest { Candidate, is_unbeaten, strongest }
+import ./internal/tables { are_valid_counts, are_valid_tables, events_in }
 import ./internal/windows { Windows, are_valid_limits }
 
 // Which neighborhoods and time spans may be clusters. Only `max_places` has no default.
@@ -196,12 +194,7 @@ pub fn scan(
       and every row in result.expected { row.size == counts[0].size }
   }
 
-  map = if allow_for is :both {
-    Grid.new(counts, even_levels(counts), allow_for)
-  } else {
-    Grid.new(counts, expected, allow_for)
-  }
-
+  map = Grid.new(counts, expected, allow_for)
   allowed = Windows.new(map.place_count, map.period_count, distance, limits)
   scores = simulated_scores(map, allowed, simulations, rng.next())
   candidates = strongest(map, allowed, max_clusters)

@@ -4,7 +4,7 @@
 
 import random { Rng }
 import ./clusterscan { AllowFor, Limits, Report, scan }
-import ./internal/grid { events_in }
+import ./internal/tables { events_in }
 
 pub fn scan_any_distances(
   counts: [List<Int>],

@@ -1,21 +1,18 @@
-// The caller's counts and expected levels, checked and laid out for the search.
+// The observed map, laid out for the searches and for drawing simulated maps.
 
 part proofs/grid
 
 import ./discs { are_distinct_places }
 import ./layout {
-  cell_at, column_of, every_cell_has_a_place, is_pooled, pool_rows, rows_hold_their_cells, row_of,
-  sum_by_index, sum_in_any_order,
+  cell_at, column_of, every_cell_has_a_place, is_pooled, join_rows, pool_rows,
+  rows_hold_their_cells, row_of, sum_by_index, sum_in_any_order,
 }
-import ./problem { Cell, Problem }
+import ./tables { are_valid_counts, are_valid_tables, check_tables, events_in, max_events }
 import ./tally { Tally, Total }
 import ./weighing {
   Weighing, are_checked, are_placed, balances_periods, balances_places, pooling_keeps_events_placed,
   pooling_keeps_the_balance, weigh_by_period, weigh_by_place, weigh_by_totals, weigh_together,
 }
-
-// Floats hold every whole number up to here.
-pub const max_events = 1 << 53
 
 // Which differences a scan takes as given, and so doesn't look for.
 pub type AllowFor = nothing | places | periods | both
@@ -27,7 +24,8 @@ pub type Grid {
   pub readonly allow_for: AllowFor,
   pub readonly counts: List<Int>,
   // The levels as whole numbers, by which simulated events are scattered. Where a place or a period
-  // keeps its total, its shares have a scale of their own. Under `:both`, they're all 1.
+  // keeps its total, its shares have a scale of their own. Under `:both` there are none, since
+  // events are shuffled instead.
   pub readonly shares: List<Int>,
   // These are in proportion to the cells' expected events.
   pub readonly weights: List<i128>,
@@ -38,12 +36,13 @@ pub type Grid {
   claim @total.events == @counts.sum() and @total.weight == @weights.sum()
   claim @total.events <= max_events
   claim @total.events == 0 or (@total.events > 0 and @total.weight > 0)
-  claim are_placed(@counts, @shares)
+  claim if @allow_for is :both {
+    @shares.is_empty() and every count in @counts { count >= 0 }
+  } else {
+    are_placed(@counts, @shares)
+  }
   claim if @allow_for is :nothing {
     every cell, share in @shares { @weights[cell] == share }
-  }
-  claim if @allow_for is :both {
-    every share in @shares { share == 1 }
   }
 
   // What's allowed for expects exactly the events that it has.
@@ -76,105 +75,33 @@ pub spec fn Grid.has_rows(self, counts: [List<Int>]) -> Bool {
   }
 }
 
-// The events at these places in the periods `start..end`, going by the caller's own table.
-pub spec fn events_in(counts: [List<Int>], places: [Int], start: Int, end: Int) -> Int {
-  places.sum(place => {
-    if counts.get(place) is some(row) and 0 <= start <= end <= row.size {
-      row[start..end].sum()
-    } else {
-      0
-    }
-  })
-}
+// Under `:both` there are no levels.
+pub fn Grid.new(counts: [List<Int>], levels: [List<F64>], allow_for: AllowFor = :nothing) -> Grid {
+  require allow_for != :both or levels.is_empty()
+  claim succeeds
+    == if allow_for is :both { are_valid_counts(counts) } else { are_valid_tables(counts, levels) }
 
-pub spec fn are_valid_tables(counts: [List<Int>], expected: [List<F64>]) -> Bool {
-  counts.size > 0
-    and counts[0].size > 0
-    and expected.size == counts.size
-    and (every place, row in counts {
-      row.size == counts[0].size and is_valid_row(row, expected[place])
-    })
-    and counts.sum(row => row.sum()) <= 1 << 53
-}
-
-// What's asked of the counts when there are no levels.
-pub spec fn are_valid_counts(counts: [List<Int>]) -> Bool {
-  counts.size > 0
-    and counts[0].size > 0
-    and (every row in counts {
-      row.size == counts[0].size and every count in row { count >= 0 }
-    })
-    and counts.sum(row => row.sum()) <= 1 << 53
-}
-
-// Stands in for the levels under `:both`, so that the counts get the same checks.
-pub fn even_levels(counts: [List<Int>]) -> List<List<F64>> {
-  claim are_valid_tables(counts, result) == are_valid_counts(counts)
-
-  counts.map(row => List.filled(row.size, 1.0))
-}
-
-spec fn is_valid_row(counts: [Int], levels: [F64]) -> Bool {
-  levels.size == counts.size and every period, count in counts {
-    count >= 0 and 0.0 <= levels[period] < F64.infinity() and (count == 0 or levels[period] > 0.0)
-  }
-}
-
-pub fn Grid.new(
-  counts: [List<Int>],
-  expected: [List<F64>],
-  allow_for: AllowFor = :nothing,
-) -> Grid {
-  claim succeeds == are_valid_tables(counts, expected)
   claim if succeeds { result.total.events == counts.sum(row => row.sum()) }
   claim if succeeds { result.place_count == counts.size }
   claim if succeeds { counts.size > 0 and result.period_count == counts[0].size }
   claim if succeeds { result.has_rows(counts) and result.allow_for == allow_for }
 
-  period_count = counts.first()?.size else 0
-  if expected.size != counts.size
-      or counts.any(row => row.size != period_count)
-      or expected.any(row => row.size != period_count) {
-    fail Problem.uneven_tables
-  }
+  check_tables(counts, if allow_for is :both { none } else { levels })
+  (place_count, period_count) = (counts.size, counts[0].size)
+  flat_counts = join_rows(counts, period_count)
+  flat_levels = join_rows(levels, period_count)
+  proof joining_keeps_the_sum(counts, flat_counts, period_count)
+  proof joining_keeps_the_checks(counts, levels, flat_counts, flat_levels, period_count)
 
-  if period_count == 0 { fail Problem.empty_map }
-
-  var flat_counts = List<Int>(), levels = List<F64>(), events = 0
-  for place, row in counts {
-    invariant events == flat_counts.sum() and events == counts[..place].sum(done => done.sum())
-    invariant levels.size == flat_counts.size and events <= max_events
-    invariant flat_counts.size == place * period_count
-    invariant are_checked(flat_counts, levels)
-
-    for period, count in row {
-      invariant is_valid_row(row[..period], expected[place][..period])
-      invariant events == flat_counts.sum()
-      invariant are_checked(flat_counts, levels)
-
-      level = expected[place][period]
-      check_cell(Cell { place, period }, count, level)
-      if count > max_events - events {
-        proof a_part_is_at_most_the_whole(counts, expected, place, period)
-        fail Problem.too_many_events
-      }
-
-      events += count
-      flat_counts.push(count)
-      levels.push(level)
-    }
-  }
-
-  place_count = counts.size
   weighing = match allow_for {
-    :nothing => weigh_together(flat_counts, levels)
-    :places => weigh_by_place(flat_counts, levels, place_count, period_count)
-    :periods => weigh_by_period(flat_counts, levels, place_count, period_count)
+    :nothing => weigh_together(flat_counts, flat_levels)
+    :places => weigh_by_place(flat_counts, flat_levels, place_count, period_count)
+    :periods => weigh_by_period(flat_counts, flat_levels, place_count, period_count)
     :both => weigh_by_totals(flat_counts, place_count, period_count)
   }
 
   Weighing { shares, weights, rate } = take weighing
-  total = Total { events, weight: weights.sum(), rate }
+  total = Total { events: flat_counts.sum(), weight: weights.sum(), rate }
   Grid { place_count, period_count, allow_for, counts: flat_counts, shares, weights, total }
 }
 
@@ -212,7 +139,8 @@ fn Grid.pooled_shares(self, early: Size) -> List<Int> {
 
     // These can't be added, as each period's have their own scale. But the periods keep their
     // totals, so where the early events land makes no difference to the later ones.
-    :periods | :both => pool_rows(@shares, @place_count, @period_count, early, _ => 1)
+    :periods => pool_rows(@shares, @place_count, @period_count, early, _ => 1)
+    :both => []
   }
 }
 
@@ -225,12 +153,4 @@ pub spec fn Grid.is_pooling_of(self, whole: Grid, early: Int) -> Bool {
     and is_pooled(@counts, whole.counts, whole.place_count, whole.period_count, early)
     and is_pooled(@weights, whole.weights, whole.place_count, whole.period_count, early)
     and whole.pools_shares_into(@shares, early)
-}
-
-fn check_cell(cell: Cell, count: Int, level: F64) {
-  if count < 0 { fail Problem.negative_count(cell) }
-  if not level.is_finite() or level < 0.0 { fail Problem.bad_expected_level(cell) }
-
-  // Such a cell would have an infinite score, and no simulated map could put an event there.
-  if count > 0 and level == 0.0 { fail Problem.unexpected_events(cell) }
 }

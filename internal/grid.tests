@@ -12,21 +12,6 @@ test "a map may expect nothing, if it has no events" {
   expect total.events == 0 and total.weight == 0
 }
 
-test "tables of the wrong shape are refused" {
-  expect Grid.new([], []) fails :empty_map
-  expect Grid.new([[]], [[]]) fails :empty_map
-  expect Grid.new([[1]], []) fails :uneven_tables
-  expect Grid.new([[1], [1, 2]], [[1.0], [1.0]]) fails :uneven_tables
-  expect Grid.new([[1], [1]], [[1.0], [1.0, 2.0]]) fails :uneven_tables
-}
-
-test "a bad cell is refused by name" {
-  level = each(-1.0, F64.nan(), F64.infinity())
-  expect Grid.new([[0, 0]], [[1.0, level]]) fails :bad_expected_level(Cell { place: 0, period: 1 })
-  expect Grid.new([[0], [-1]], [[1.0], [1.0]]) fails :negative_count(Cell { place: 1, period: 0 })
-  expect Grid.new([[0, 1]], [[1.0, 0.0]]) fails :unexpected_events(Cell { place: 0, period: 1 })
-}
-
 test "the counts can add up to 2^53, and no more" {
   expect Grid.new([[max_events - 1, 1]], [[1.0, 1.0]]).total.events == 1 << 53
   expect Grid.new([[max_events, 1]], [[1.0, 1.0]]) fails :too_many_events

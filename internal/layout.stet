@@ -21,6 +21,7 @@ pub fn join_rows<T: Copy>(rows: [List<T>], period_count: Size) -> List<T> {
   }
 
   var cells = List<T>()
+  cells.reserve(rows.size * period_count)
   for row in rows { cells.extend(row) }
 
   cells

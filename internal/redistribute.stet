@@ -8,13 +8,16 @@ import ./layout {
   cell_at, column, column_of, join_columns, join_rows, period_totals, place_totals, row_of,
   rows_hold_their_cells, same_period_totals, same_place_totals, same_totals_add_up, totals_add_up,
 }
-import ./weighing { are_placed, events_need_a_share, placed_by_columns, placed_by_rows }
+import ./weighing {
+  are_placed, events_need_a_share, placed_by_columns, placed_by_rows, signs_by_rows,
+}
 
 // Returns a count for each of the grid's cells. The map keeps the totals that the scan allows for.
 pub fn redistribute(grid: Grid, edit rng: Rng) -> List<Int> {
   claim result.sum() == grid.counts.sum()
   claim result.size == grid.counts.size
-  claim every cell, count in result { count >= 0 and (count == 0 or grid.shares[cell] > 0) }
+  claim every count in result { count >= 0 }
+  claim if grid.allow_for is not :both { are_placed(result, grid.shares) }
   claim keeps_totals(result, grid)
 
   match grid.allow_for {
@@ -36,6 +39,7 @@ pub spec fn keeps_totals(counts: [Int], grid: Grid) -> Bool {
 }
 
 fn scatter_by_place(grid: Grid, edit rng: Rng) -> List<Int> {
+  proved require grid.allow_for is :places
   claim are_placed(result, grid.shares) and result.sum() == grid.counts.sum()
   claim same_place_totals(result, grid.counts, grid.place_count, grid.period_count)
 
@@ -59,6 +63,7 @@ fn scatter_by_place(grid: Grid, edit rng: Rng) -> List<Int> {
 }
 
 fn scatter_by_period(grid: Grid, edit rng: Rng) -> List<Int> {
+  proved require grid.allow_for is :periods
   claim are_placed(result, grid.shares) and result.sum() == grid.counts.sum()
   claim same_period_totals(result, grid.counts, grid.place_count, grid.period_count)
 
@@ -88,7 +93,8 @@ fn scatter_by_period(grid: Grid, edit rng: Rng) -> List<Int> {
 // cards as it has events.
 fn shuffle_periods(grid: Grid, edit rng: Rng) -> List<Int> {
   proved require grid.allow_for is :both
-  claim are_placed(result, grid.shares) and result.sum() == grid.counts.sum()
+  claim result.size == grid.counts.size and result.sum() == grid.counts.sum()
+  claim every count in result { count >= 0 }
   claim same_place_totals(result, grid.counts, grid.place_count, grid.period_count)
   claim same_period_totals(result, grid.counts, grid.place_count, grid.period_count)
 
@@ -108,7 +114,7 @@ fn shuffle_periods(grid: Grid, edit rng: Rng) -> List<Int> {
     prove column_of(counts, period, height, width) == hands.map(hand => hand.get(period) else 0)
   }
 
-  proof placed_by_rows(counts, grid.shares, height, width)
+  proof signs_by_rows(counts, height, width)
   proof same_totals_add_up(counts, grid.counts, height, width)
   counts
 }

@@ -63,11 +63,7 @@ test "a cell with a tiny level gets its share, before or after one that has near
 }
 
 test "under both, each map comes up as often as it does over all shuffles of the periods" {
-  grid = Grid.new(
-    [[2, 0, 1], [0, 0, 0], [0, 1, 0], [1, 1, 0]],
-    List.filled(4, List.filled(3, 1.0)),
-    :both,
-  )
+  grid = Grid.new([[2, 0, 1], [0, 0, 0], [0, 1, 0], [1, 1, 0]], [], :both)
   places = [0, 0, 0, 2, 3, 3]
   var shuffles = Map<List<Int>, Int>()
   for way in 0..720 {

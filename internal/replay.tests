@@ -7,7 +7,9 @@ import ./model { World }
 import ./redistribute { redistribute }
 import ./windows { Windows }
 
-pub fn grid_of(world: World) -> Grid { Grid.new(world.counts, world.levels, world.allow_for) }
+pub fn grid_of(world: World) -> Grid {
+  Grid.new(world.counts, world.given_levels(), world.allow_for)
+}
 
 pub fn windows_of(world: World) -> Windows {
   (place_count, period_count) = (world.counts.size, world.counts[0].size)

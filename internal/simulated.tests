@@ -91,7 +91,8 @@ test "a nearly empty map gets exactly its best score, however faint some levels 
   }
 
   miles = List.filled_by(place_count, _ => F64(rng.below(6)))
-  grid = Grid.new(counts, levels, AllowFor.all[rng.below(4)])
+  allow_for = AllowFor.all[rng.below(4)]
+  grid = Grid.new(counts, if allow_for is :both { [] } else { levels }, allow_for)
   windows = Windows.new(place_count, period_count, (a, b) => (miles[a] - miles[b]).abs(), limits)
   map_count = lane_count + 3
   expect simulated_scores(grid, windows, map_count, seed) == List.filled_by(

@@ -101,10 +101,11 @@ pub fn weigh_by_period(
   Weighing { shares, weights, rate }
 }
 
+// This has no levels to go by, and so it makes no shares.
 pub fn weigh_by_totals(counts: [Int], place_count: Size, period_count: Size) -> Weighing {
   require counts.size == place_count * period_count
-  claim if every count in counts { count >= 0 } { result.fits(counts) }
-  claim every share in result.shares { share == 1 }
+  claim if every count in counts { count >= 0 } { result.weighs(counts) }
+  claim result.shares.is_empty()
   claim balances_places(counts, result.weights, result.rate, place_count, period_count)
   claim balances_periods(counts, result.weights, result.rate, place_count, period_count)
 
@@ -116,7 +117,7 @@ pub fn weigh_by_totals(counts: [Int], place_count: Size, period_count: Size) -> 
 
   proof products_balance(counts, weights, rate, in_places, in_periods)
   proof places_balance_the_map(counts, weights, rate, place_count, period_count)
-  Weighing { shares: List.filled(counts.size, 1), weights, rate }
+  Weighing { shares: [], weights, rate }
 }
 
 // The weight of one expected event, where places or periods have totals of their own. It's far

@@ -2,16 +2,39 @@
 
 part of grid
 
-proof fn a_part_is_at_most_the_whole(
-  counts: [List<Int>],
-  expected: [List<F64>],
-  place: Int,
-  period: Int,
-) {
-  require 0 <= place < counts.size, 0 <= period < counts[place].size
-  claim if are_valid_tables(counts, expected) {
-    counts[..place].sum(row => row.sum()) + counts[place][..period + 1].sum() <= 1 << 53
+proof fn joining_keeps_the_sum(counts: [List<Int>], cells: [Int], width: Int) {
+  require width >= 0, cells.size == counts.size * width
+  require every place, row in counts { row == cells[place * width..(place + 1) * width] }
+  claim cells.sum() == counts.sum(row => row.sum())
+
+  if counts.size > 0 {
+    joining_keeps_the_sum(counts[..counts.size - 1], cells[..cells.size - width], width)
   }
+}
+
+proof fn joining_keeps_the_checks(
+  counts: [List<Int>],
+  levels: [List<F64>],
+  flat_counts: [Int],
+  flat_levels: [F64],
+  width: Int,
+) {
+  require width > 0,
+    flat_counts.size == counts.size * width,
+    flat_levels.size == levels.size * width
+  require every place, row in counts { row == flat_counts[place * width..(place + 1) * width] }
+  require every place, row in levels {
+    identical(flat_levels[place * width..(place + 1) * width], row[..])
+  }
+
+  claim if are_valid_counts(counts) {
+    every count in flat_counts { count >= 0 }
+  }
+
+  claim if are_valid_tables(counts, levels) { are_checked(flat_counts, flat_levels) }
+
+  prove every cell, count in flat_counts { count == counts[cell / width][cell % width] }
+  prove every cell, level in flat_levels { identical(level, levels[cell / width][cell % width]) }
 }
 
 pub proof fn rows_hold_the_tally(
@@ -114,6 +137,8 @@ spec fn Grid.pools_shares_into(self, shares: [Int], early: Int) -> Bool {
   narrow = @period_count - early + 1
   if @allow_for is :nothing | :places {
     is_pooled(shares, @shares, @place_count, @period_count, early)
+  } else if @allow_for is :both {
+    shares.size == 0
   } else {
     shares.size == @place_count * narrow and every place in 0..@place_count {
       row = row_of(@shares, place, @period_count)
@@ -139,19 +164,13 @@ proof fn pooling_keeps_the_weighing(
 
   claim counts.sum() == grid.counts.sum() and weights.sum() == grid.weights.sum()
   claim every weight in weights { weight >= 0 }
-  claim are_placed(counts, shares)
+  claim every count in counts { count >= 0 }
+  claim if grid.allow_for is not :both { are_placed(counts, shares) }
   claim if grid.allow_for is :nothing {
     every cell, share in shares { weights[cell] == share }
   } by {
     prove grid.weights == grid.shares
     same_rows(weights, shares, height, narrow)
-  }
-
-  claim if grid.allow_for is :both {
-    every share in shares { share == 1 }
-  } by {
-    every_cell_has_a_place(shares, height, narrow)
-    rows_hold_their_cells(shares, height, narrow)
   }
 
   claim if grid.allow_for is :places | :both {
@@ -165,7 +184,9 @@ proof fn pooling_keeps_the_weighing(
   pooling_keeps_the_balance(
     counts, weights, grid.counts, grid.weights, grid.total.rate, height, width, early,
   )
-  pooling_keeps_events_placed(counts, shares, grid.counts, grid.shares, height, width, early)
+  if grid.allow_for is not :both {
+    pooling_keeps_events_placed(counts, shares, grid.counts, grid.shares, height, width, early)
+  }
 }
 
 proof fn same_rows(a: [Int], b: [Int], height: Int, width: Int) {

@@ -15,8 +15,12 @@ pub spec fn are_placed(counts: [Int], shares: [Int]) -> Bool {
 }
 
 pub spec fn Weighing.fits(self, counts: [Int]) -> Bool {
-  are_placed(counts, @shares)
-    and @weights.size == counts.size
+  are_placed(counts, @shares) and @weighs(counts)
+}
+
+// Each cell has a weight, and some is positive if there are any events.
+pub spec fn Weighing.weighs(self, counts: [Int]) -> Bool {
+  @weights.size == counts.size
     and (every weight in @weights { weight >= 0 })
     and (counts.sum() == 0 or @weights.sum() > 0)
 }
@@ -76,7 +80,7 @@ pub proof fn placed_by_columns(counts: [Int], shares: [Int], height: Int, width:
   }
 }
 
-proof fn signs_by_rows(cells: [Int], height: Int, width: Int) {
+pub proof fn signs_by_rows(cells: [Int], height: Int, width: Int) {
   require height >= 0, width >= 0, cells.size == height * width
   claim if every place in 0..height {
     every item in row_of(cells, place, width) { item >= 0 }
@@ -225,6 +229,10 @@ pub proof fn pooling_keeps_the_balance(
     every weight in pooled_weights { weight >= 0 }
   }
 
+  claim if every count in counts { count >= 0 } {
+    every count in pooled_counts { count >= 0 }
+  }
+
   claim if balances_places(counts, weights, rate, height, width) {
     balances_places(pooled_counts, pooled_weights, rate, height, narrow)
   }
@@ -235,6 +243,7 @@ pub proof fn pooling_keeps_the_balance(
 
   pooling_keeps_rows(pooled_counts, counts, height, width, early)
   pooling_keeps_rows(pooled_weights, weights, height, width, early)
+  signs_by_rows(pooled_counts, height, narrow)
   signs_by_rows(pooled_weights, height, narrow)
   pooling_keeps_columns(pooled_counts, counts, height, width, early)
   pooling_keeps_columns(pooled_weights, weights, height, width, early)

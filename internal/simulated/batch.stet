@@ -3,6 +3,7 @@
 import random
 import ../grid { Grid }
 import ../redistribute { keeps_totals, redistribute }
+import ../weighing { are_placed }
 
 pub const lane_count = 16
 
@@ -80,7 +81,8 @@ spec fn is_redistribution(counts: [Int], grid: Grid) -> Bool {
   counts.sum() == grid.counts.sum()
     and counts.size == grid.counts.size
     and keeps_totals(counts, grid)
-    and every cell, count in counts { count >= 0 and (count == 0 or grid.shares[cell] > 0) }
+    and (every count in counts { count >= 0 })
+    and (grid.allow_for is :both or are_placed(counts, grid.shares))
 }
 
 spec fn lane_is(cells: [Lanes], lane: Int, counts: [Int], grid: Grid, period_count: Int) -> Bool {
