@@ -1,17 +1,17 @@
 // The observed map, laid out for the searches and for drawing simulated maps.
 
-part proofs/grid
+part pooling, proofs/grid, proofs/pooling
 
 import ./discs { are_distinct_places }
 import ./layout {
-  cell_at, column_of, every_cell_has_a_place, is_pooled, join_rows, pool_rows,
-  rows_hold_their_cells, row_of, sum_by_index, sum_in_any_order,
+  cell_at, column_of, every_cell_has_a_place, join_rows, row_of, rows_add_up, rows_hold_their_cells,
+  sum_in_any_order,
 }
 import ./tables { are_valid_counts, are_valid_tables, check_tables, events_in, max_events }
 import ./tally { Tally, Total }
 import ./weighing {
-  Weighing, are_checked, are_placed, balances_periods, balances_places, pooling_keeps_events_placed,
-  pooling_keeps_the_balance, weigh_by_period, weigh_by_place, weigh_by_totals, weigh_together,
+  Weighing, are_checked, are_placed, balances_periods, balances_places, placed_by_rows,
+  signs_by_rows, weigh_by_period, weigh_by_place, weigh_by_totals, weigh_together,
 }
 
 // Which differences a scan takes as given, and so doesn't look for.
@@ -103,54 +103,4 @@ pub fn Grid.new(counts: [List<Int>], levels: [List<F64>], allow_for: AllowFor = 
   Weighing { shares, weights, rate } = take weighing
   total = Total { events: flat_counts.sum(), weight: weights.sum(), rate }
   Grid { place_count, period_count, allow_for, counts: flat_counts, shares, weights, total }
-}
-
-// The same map with its first `early` periods added into one. Chance puts events in the later
-// periods just as it does on the whole map.
-pub fn Grid.pooled(self, early: Size) -> Grid {
-  require 1 <= early <= @period_count
-  claim result.is_pooling_of(self, early)
-
-  (height, width) = (@place_count, @period_count)
-  counts = pool_rows(@counts, height, width, early, cells => cells.sum())
-  weights = pool_rows(@weights, height, width, early, cells => cells.sum())
-  prove is_pooled(counts, @counts, height, width, early)
-  prove is_pooled(weights, @weights, height, width, early)
-  shares = @pooled_shares(early)
-
-  proof pooling_keeps_the_weighing(self, counts, shares, weights, early)
-  Grid {
-    place_count: height,
-    period_count: width - early + 1,
-    allow_for: @allow_for,
-    counts,
-    shares,
-    weights,
-    total: @total,
-  }
-}
-
-fn Grid.pooled_shares(self, early: Size) -> List<Int> {
-  proved require 1 <= early <= @period_count
-  claim @pools_shares_into(result, early)
-
-  match @allow_for {
-    :nothing | :places => pool_rows(@shares, @place_count, @period_count, early, each => each.sum())
-
-    // These can't be added, as each period's have their own scale. But the periods keep their
-    // totals, so where the early events land makes no difference to the later ones.
-    :periods => pool_rows(@shares, @place_count, @period_count, early, _ => 1)
-    :both => []
-  }
-}
-
-// Whether this is the whole map, with its first `early` periods added into one.
-pub spec fn Grid.is_pooling_of(self, whole: Grid, early: Int) -> Bool {
-  @place_count == whole.place_count
-    and @period_count == whole.period_count - early + 1
-    and @allow_for == whole.allow_for
-    and @total == whole.total
-    and is_pooled(@counts, whole.counts, whole.place_count, whole.period_count, early)
-    and is_pooled(@weights, whole.weights, whole.place_count, whole.period_count, early)
-    and whole.pools_shares_into(@shares, early)
 }

@@ -39,33 +39,6 @@ pub fn join_columns<T: Copy>(columns: [List<T>], place_count: Size) -> List<T> {
   List.filled_by(place_count * width, cell => columns[cell % width][cell / width])
 }
 
-// Replaces each place's first `early` cells with one, which `combine` makes of them.
-pub fn pool_rows<T: Copy>(
-  cells: [T],
-  place_count: Size,
-  period_count: Size,
-  early: Size,
-  combine: fn([T]) -> T,
-) -> List<T> {
-  spec width = period_count - early + 1
-
-  require cells.size == place_count * period_count, early <= period_count
-  claim result.size == place_count * width
-  claim every place in 0..place_count {
-    row = cells[place * period_count..(place + 1) * period_count]
-    identical(result[place * width..(place + 1) * width], [combine(row[..early])] + row[early..])
-  }
-
-  rows = List.filled_by(place_count, place => {
-    row = cells.chunk(place, period_count)
-    var pooled: List<T> = [combine(row[..early])]
-    pooled.extend(row[early..])
-    pooled
-  })
-
-  join_rows(rows, period_count - early + 1)
-}
-
 pub fn place_totals(cells: [Int], place_count: Size, period_count: Size) -> List<Int> {
   require cells.size == place_count * period_count
   claim result.size == place_count

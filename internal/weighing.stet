@@ -3,9 +3,8 @@
 part proofs/weighing
 
 import ./layout {
-  cell_at, column, column_of, columns_add_up, every_cell_has_a_place, is_pooled,
-  pooling_keeps_columns, pooling_keeps_rows, join_columns, join_rows, period_totals, place_totals,
-  row_of, rows_add_up, rows_hold_their_cells, totals_add_up,
+  cell_at, column, column_of, columns_add_up, every_cell_has_a_place, join_columns, join_rows,
+  period_totals, place_totals, row_of, rows_add_up, rows_hold_their_cells, totals_add_up,
 }
 import ./shares { to_shares }
 import ./tally { Tally }

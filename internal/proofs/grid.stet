@@ -130,70 +130,3 @@ proof fn all_places_hold_the_columns(
     period => column_of(cells, period, height, width).sum(),
   )
 }
-
-// The later periods keep their shares. The early ones' are added up, unless periods keep their
-// totals.
-spec fn Grid.pools_shares_into(self, shares: [Int], early: Int) -> Bool {
-  narrow = @period_count - early + 1
-  if @allow_for is :nothing | :places {
-    is_pooled(shares, @shares, @place_count, @period_count, early)
-  } else if @allow_for is :both {
-    shares.size == 0
-  } else {
-    shares.size == @place_count * narrow and every place in 0..@place_count {
-      row = row_of(@shares, place, @period_count)
-      0 <= early <= row.size and row_of(shares, place, narrow) == [1] + row[early..]
-    }
-  }
-}
-
-proof fn pooling_keeps_the_weighing(
-  grid: Grid,
-  counts: [Int],
-  shares: [Int],
-  weights: [Int],
-  early: Int,
-) {
-  spec height = grid.place_count
-  spec width = grid.period_count
-  spec narrow = width - early + 1
-
-  require is_pooled(counts, grid.counts, height, width, early)
-  require is_pooled(weights, grid.weights, height, width, early)
-  require grid.pools_shares_into(shares, early)
-
-  claim counts.sum() == grid.counts.sum() and weights.sum() == grid.weights.sum()
-  claim every weight in weights { weight >= 0 }
-  claim every count in counts { count >= 0 }
-  claim if grid.allow_for is not :both { are_placed(counts, shares) }
-  claim if grid.allow_for is :nothing {
-    every cell, share in shares { weights[cell] == share }
-  } by {
-    prove grid.weights == grid.shares
-    same_rows(weights, shares, height, narrow)
-  }
-
-  claim if grid.allow_for is :places | :both {
-    balances_places(counts, weights, grid.total.rate, height, narrow)
-  }
-
-  claim if grid.allow_for is :periods | :both {
-    balances_periods(counts, weights, grid.total.rate, height, narrow)
-  }
-
-  pooling_keeps_the_balance(
-    counts, weights, grid.counts, grid.weights, grid.total.rate, height, width, early,
-  )
-  if grid.allow_for is not :both {
-    pooling_keeps_events_placed(counts, shares, grid.counts, grid.shares, height, width, early)
-  }
-}
-
-proof fn same_rows(a: [Int], b: [Int], height: Int, width: Int) {
-  require height >= 0, width >= 0, a.size == height * width, b.size == a.size
-  require every place in 0..height { row_of(a, place, width) == row_of(b, place, width) }
-  claim every cell, item in b { a[cell] == item }
-
-  rows_hold_their_cells(a, height, width)
-  every_cell_has_a_place(a, height, width)
-}

@@ -131,66 +131,3 @@ pub proof fn sum_in_any_order(places: [Int], count: Int, term: fn(Int) -> Int) {
     sum_in_any_order(places.without(at), count - 1, term)
   }
 }
-
-// Whether `pooled` is the table with its first `early` columns added into one.
-pub spec fn is_pooled(pooled: [Int], cells: [Int], height: Int, width: Int, early: Int) -> Bool {
-  height >= 0
-    and 1 <= early <= width
-    and cells.size == height * width
-    and pooled.size == height * (width - early + 1)
-    and every place in 0..height {
-      row = row_of(cells, place, width)
-      row.size == width
-        and row_of(pooled, place, width - early + 1) == [row[..early].sum()] + row[early..]
-    }
-}
-
-pub proof fn pooling_keeps_rows(pooled: [Int], cells: [Int], height: Int, width: Int, early: Int) {
-  spec narrow = width - early + 1
-
-  require is_pooled(pooled, cells, height, width, early)
-
-  claim every place in 0..height {
-    row_of(pooled, place, narrow).sum() == row_of(cells, place, width).sum()
-  }
-
-  claim pooled.sum() == cells.sum()
-
-  rows_add_up(pooled, height, narrow)
-  rows_add_up(cells, height, width)
-  sum_same(
-    range_list(0, height),
-    place => row_of(pooled, place, narrow).sum(),
-    place => row_of(cells, place, width).sum(),
-  )
-}
-
-pub proof fn pooling_keeps_columns(
-  pooled: [Int],
-  cells: [Int],
-  height: Int,
-  width: Int,
-  early: Int,
-) {
-  spec narrow = width - early + 1
-
-  require is_pooled(pooled, cells, height, width, early)
-
-  claim every period in 1..narrow {
-    column_of(pooled, period, height, narrow) == column_of(cells, period + early - 1, height, width)
-  }
-
-  claim column_of(pooled, 0, height, narrow).sum()
-    == range_list(0, early).sum(period => column_of(cells, period, height, width).sum())
-
-  rows_hold_their_cells(pooled, height, narrow)
-  rows_hold_their_cells(cells, height, width)
-
-  sum_by_rows_or_columns(
-    range_list(0, height),
-    range_list(0, early),
-    (place, period) => cell_at(cells, place, period, width),
-    place => cell_at(pooled, place, 0, narrow),
-    period => column_of(cells, period, height, width).sum(),
-  )
-}

@@ -208,84 +208,3 @@ proof fn products_balance(
     totals_add_up(counts, in_places, in_periods)
   }
 }
-
-pub proof fn pooling_keeps_the_balance(
-  pooled_counts: [Int],
-  pooled_weights: [Int],
-  counts: [Int],
-  weights: [Int],
-  rate: Tally,
-  height: Int,
-  width: Int,
-  early: Int,
-) {
-  spec narrow = width - early + 1
-
-  require is_pooled(pooled_counts, counts, height, width, early)
-  require is_pooled(pooled_weights, weights, height, width, early)
-
-  claim pooled_counts.sum() == counts.sum() and pooled_weights.sum() == weights.sum()
-  claim if every weight in weights { weight >= 0 } {
-    every weight in pooled_weights { weight >= 0 }
-  }
-
-  claim if every count in counts { count >= 0 } {
-    every count in pooled_counts { count >= 0 }
-  }
-
-  claim if balances_places(counts, weights, rate, height, width) {
-    balances_places(pooled_counts, pooled_weights, rate, height, narrow)
-  }
-
-  claim if balances_periods(counts, weights, rate, height, width) {
-    balances_periods(pooled_counts, pooled_weights, rate, height, narrow)
-  }
-
-  pooling_keeps_rows(pooled_counts, counts, height, width, early)
-  pooling_keeps_rows(pooled_weights, weights, height, width, early)
-  signs_by_rows(pooled_counts, height, narrow)
-  signs_by_rows(pooled_weights, height, narrow)
-  pooling_keeps_columns(pooled_counts, counts, height, width, early)
-  pooling_keeps_columns(pooled_weights, weights, height, width, early)
-  if balances_periods(counts, weights, rate, height, width) {
-    sum_scaled(
-      range_list(0, early),
-      rate.weight,
-      period => column_of(counts, period, height, width).sum(),
-      period => column_of(weights, period, height, width).sum(),
-    )
-  }
-}
-
-// Each place's early events need a share, unless there are none.
-pub proof fn pooling_keeps_events_placed(
-  pooled_counts: [Int],
-  pooled_shares: [Int],
-  counts: [Int],
-  shares: [Int],
-  height: Int,
-  width: Int,
-  early: Int,
-) {
-  spec narrow = width - early + 1
-
-  require are_placed(counts, shares), is_pooled(pooled_counts, counts, height, width, early)
-  require pooled_shares.size == pooled_counts.size
-
-  claim if is_pooled(pooled_shares, shares, height, width, early) or every place in 0..height {
-    row_of(pooled_shares, place, narrow) == [1] + row_of(shares, place, width)[early..]
-  } {
-    are_placed(pooled_counts, pooled_shares)
-  }
-
-  placed_by_rows(counts, shares, height, width)
-  placed_by_rows(pooled_counts, pooled_shares, height, narrow)
-  prove every place in 0..height {
-    row = row_of(counts, place, width)
-    row_shares = row_of(shares, place, width)
-    are_placed(
-      [row[..early].sum()] + row[early..],
-      [row_shares[..early].sum()] + row_shares[early..],
-    ) and are_placed([row[..early].sum()] + row[early..], [1] + row_shares[early..])
-  }
-}
