@@ -3,7 +3,9 @@
 //
 //     var rng = random.new(2027)
 //     limits = clusterscan.Limits { max_places: 10, max_periods: 4 }
-//     report = clusterscan.scan(counts, expected, (a, b) => miles[a][b], limits, edit rng)
+//     report = clusterscan.scan(
+//       counts, levels, (a, b) => miles.get(a)?.get(b) else F64.nan(), limits, edit rng,
+//     )
 //     for cluster in report.clusters {
 //       Console.print("{cluster.places}: {cluster.excess} too many, p = {cluster.probability}")
 //     }
@@ -74,9 +76,10 @@ pub data Report {
 // number of events, redistributed at random within the totals that `allow_for` keeps. The smallest
 // probability is 1 / (simulations + 1).
 //
-// The tables are indexed by place and then by period. Only the ratios of the expected levels
-// matter, so they can be forecasts, populations, miles of pipe or units sold. `distance` is given a
-// center and another place, and may return infinity to keep the two apart.
+// The tables are indexed by place and then by period. `expected` holds levels, and not events as in
+// a report. Only their ratios matter, so they can be forecasts, populations, miles of pipe or units
+// sold. `distance` is given a center and another place, and may return infinity to keep the two
+// apart.
 //
 // Under `allow_for: :both` there are no levels, so pass `[]` for them.
 pub fn scan(
@@ -142,16 +145,16 @@ pub fn scan(
 
   // Each cluster is the strongest window that's clear of those before it, and none is left out.
   claim if succeeds {
-    any strongest(grid, searched, _) returned found {
+    any strongest(grid, windows, _) returned found {
       grid.has_rows(counts)
-        and (every center, each in searched.around {
+        and (every center, each in windows.around {
           each.has_every_disc(center, counts.size, distance, limits)
         })
         and found.size == result.clusters.size
         and (every i, cluster in result.clusters {
-          is_report_of(cluster, found[i]) and is_unbeaten(cluster.score, grid, searched, found[..i])
+          is_report_of(cluster, found[i]) and is_unbeaten(cluster.score, grid, windows, found[..i])
         })
-        and (found.size == max_clusters or is_unbeaten(0.0, grid, searched, found))
+        and (found.size == max_clusters or is_unbeaten(0.0, grid, windows, found))
     }
   }
 
@@ -161,19 +164,20 @@ pub fn scan(
 
   // The simulated maps have the caller's totals and choice, and get the observed map's windows.
   claim if succeeds {
-    any simulated_scores(grid, searched, _, _) returned best {
+    any simulated_scores(grid, windows, _, _) returned best {
       identical(best, result.simulated_scores)
         and grid.counts.sum() == counts.sum(row => row.sum())
         and grid.has_rows(counts)
         and grid.allow_for == allow_for
-        and identical(searched.spans.limits, limits)
+        and identical(windows.spans.limits, limits)
         and any strongest(observed_grid, observed_windows, _) returned _ {
-          identical(observed_grid, grid) and identical(observed_windows, searched)
+          identical(observed_grid, grid) and identical(observed_windows, windows)
         }
     }
   }
 
-  // Nor can either search make a grid or windows of its own.
+  // The caller's tables and distances are laid out only once. The simulation may pool that grid's
+  // early periods, as `simulated_scores` claims, but it can't weigh the cells or find windows anew.
   claim Grid.new.calls.size <= 1 and Windows.new.calls.size <= 1
 
   claim if succeeds { result.simulated_scores.size == simulations }
@@ -194,18 +198,18 @@ pub fn scan(
       and every row in result.expected { row.size == counts[0].size }
   }
 
-  map = Grid.new(counts, expected, allow_for)
-  allowed = Windows.new(map.place_count, map.period_count, distance, limits)
-  scores = simulated_scores(map, allowed, simulations, rng.next())
-  candidates = strongest(map, allowed, max_clusters)
-  proof candidates_match_the_input(candidates, counts, distance, map, allowed)
-  proof candidates_are_not_held_fixed(candidates, map, allowed)
-  clusters = candidates.map(found => judge(found, map, scores))
+  grid = Grid.new(counts, expected, allow_for)
+  windows = Windows.new(grid.place_count, grid.period_count, distance, limits)
+  scores = simulated_scores(grid, windows, simulations, rng.next())
+  candidates = strongest(grid, windows, max_clusters)
+  proof candidates_match_the_input(candidates, counts, distance, grid, windows)
+  proof candidates_are_not_held_fixed(candidates, grid, windows)
+  clusters = candidates.map(found => judge(found, grid, scores))
 
   // Without these, the proof that nothing stronger is missed is close to the prover's limit.
   prove every i, cluster in clusters { is_report_of(cluster, candidates[i]) }
-  prove every i, cluster in clusters { is_unbeaten(cluster.score, map, allowed, candidates[..i]) }
-  Report { clusters, simulated_scores: scores, expected: expected_table(map) }
+  prove every i, cluster in clusters { is_unbeaten(cluster.score, grid, windows, candidates[..i]) }
+  Report { clusters, simulated_scores: scores, expected: expected_table(grid) }
 }
 
 pub spec fn share_a_cell(a: Cluster, b: Cluster) -> Bool {
@@ -236,23 +240,23 @@ fn after_one_number(take rng: Rng) -> Rng {
   rng
 }
 
-fn judge(found: Candidate, map: Grid, scores: [F64]) -> Cluster {
+fn judge(found: Candidate, grid: Grid, scores: [F64]) -> Cluster {
   Cluster {
     places: found.places,
     radius: found.radius,
     first_period: found.start,
     last_period: found.end - 1,
     observed: found.tally.events,
-    expected: expected_events(found.tally.weight, map.total),
-    excess: excess_events(found.tally, map.total),
+    expected: expected_events(found.tally.weight, grid.total),
+    excess: excess_events(found.tally, grid.total),
     score: found.score,
     probability: probability(found.score, scores),
   }
 }
 
-fn expected_table(map: Grid) -> List<List<F64>> {
-  List.filled_by(map.place_count, place => {
-    map.weights.chunk(place, map.period_count).map(weight => expected_events(weight, map.total))
+fn expected_table(grid: Grid) -> List<List<F64>> {
+  List.filled_by(grid.place_count, place => {
+    grid.weights.chunk(place, grid.period_count).map(weight => expected_events(weight, grid.total))
   })
 }
 

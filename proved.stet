@@ -8,7 +8,7 @@ import ./internal/tables { events_in }
 
 pub fn scan_any_distances(
   counts: [List<Int>],
-  expected: [List<F64>],
+  levels: [List<F64>],
   distances: [List<F64>],
   limits: Limits,
   edit rng: Rng,
@@ -51,7 +51,7 @@ pub fn scan_any_distances(
 
   scan(
     counts,
-    expected,
+    levels,
     (from, to) => look_up(distances, from, to),
     limits,
     edit rng,

@@ -14,11 +14,11 @@ fn time(
 ) {
   var rng = random.new(1)
   spots = List.filled_by(place_count, _ => (rng.float(), rng.float()))
-  expected =
+  levels =
     List.filled_by(place_count, _ => List.filled(period_count, mean * (0.2 + 1.6 * rng.float())))
 
   // Rounding at random keeps the mean, and the noise is roughly that of real counts.
-  var counts = expected.map(row => row.map(level => {
+  var counts = levels.map(row => row.map(level => {
     noise = if level > 1.0 { level.sqrt() * rng.normal() } else { 0.0 }
     (level + noise + rng.float()).to_int_clamped(0)
   }))
@@ -29,7 +29,7 @@ fn time(
   start = Clock.monotonic()
   report = clusterscan.scan(
     counts,
-    if allow_for is :both { [] } else { expected },
+    if allow_for is :both { [] } else { levels },
     (a, b) => (spots[a].0 - spots[b].0).hypot(spots[a].1 - spots[b].1),
     limits,
     edit rng,
