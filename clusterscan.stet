@@ -143,13 +143,17 @@ pub fn scan(
     every cluster in result.clusters { cluster.places.size < counts.size }
   }
 
+  // The search is given every neighborhood that the limits allow.
+  claim before strongest(_, windows, _) {
+    every center, each in windows.around {
+      each.has_every_disc(center, counts.size, distance, limits)
+    }
+  }
+
   // Each cluster is the strongest window that's clear of those before it, and none is left out.
   claim if succeeds {
     any strongest(grid, windows, _) returned found {
       grid.has_rows(counts)
-        and (every center, each in windows.around {
-          each.has_every_disc(center, counts.size, distance, limits)
-        })
         and found.size == result.clusters.size
         and (every i, cluster in result.clusters {
           is_report_of(cluster, found[i]) and is_unbeaten(cluster.score, grid, windows, found[..i])
