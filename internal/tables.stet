@@ -33,10 +33,7 @@ pub fn check_tables(counts: [List<Int>], levels: [List<F64>]?) {
       cell = Cell { place, period }
       if count < 0 { fail Problem.negative_count(cell) }
       if levels is some(given) { check_level(cell, count, given[place][period]) }
-      if count > max_events - events {
-        proof a_part_is_at_most_the_whole(counts, place, period)
-        fail Problem.too_many_events
-      }
+      if count > max_events - events { fail Problem.too_many_events }
 
       events += count
     }
@@ -89,11 +86,4 @@ pub spec fn events_in(counts: [List<Int>], places: [Int], start: Int, end: Int) 
       0
     }
   })
-}
-
-proof fn a_part_is_at_most_the_whole(counts: [List<Int>], place: Int, period: Int) {
-  require 0 <= place < counts.size, 0 <= period < counts[place].size
-  claim if are_valid_counts(counts) {
-    counts[..place].sum(row => row.sum()) + counts[place][..period + 1].sum() <= 1 << 53
-  }
 }

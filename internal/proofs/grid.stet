@@ -34,7 +34,6 @@ proof fn joining_keeps_the_checks(
   claim if are_valid_tables(counts, levels) { are_checked(flat_counts, flat_levels) }
 
   prove every cell, count in flat_counts { count == counts[cell / width][cell % width] }
-  prove every cell, level in flat_levels { identical(level, levels[cell / width][cell % width]) }
 }
 
 pub proof fn rows_hold_the_tally(
@@ -117,6 +116,8 @@ proof fn all_places_hold_the_columns(
     == range_list(start, end).sum(period => column_of(cells, period, height, width).sum())
 
   sum_in_any_order(places, height, place => grid.span_sum(cells, place, start, end))
+
+  // Each place's sum is one of single cells, which can then be added by period instead.
   prove every place in 0..height {
     grid.span_sum(cells, place, start, end)
       == range_list(start, end).sum(period => cell_at(cells, place, period, width))

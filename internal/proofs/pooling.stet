@@ -115,7 +115,6 @@ proof fn pooling_keeps_events_placed(
     are_placed(pooled_counts, pooled_shares)
   }
 
-  placed_by_rows(counts, shares, height, width)
   placed_by_rows(pooled_counts, pooled_shares, height, narrow)
   prove every place in 0..height {
     row = row_of(counts, place, width)
