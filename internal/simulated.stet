@@ -26,7 +26,8 @@ pub fn simulated_scores(grid: Grid, windows: Windows, map_count: Size, seed: u64
   }
 
   // No window reaches the early periods. So they're drawn as one, which only has to keep the
-  // totals, and they aren't searched at all.
+  // totals, and they aren't searched at all. A single one isn't pooled, since under `:periods` that
+  // would replace its shares, and so change a seed's maps.
   early = windows.spans.early_periods()
   spans = windows.spans.without_early_periods()
   if early > 1 {
