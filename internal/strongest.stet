@@ -264,13 +264,13 @@ fn RunningTotals.new(sector: Sector, spans: Spans) -> RunningTotals {
 
 fn RunningTotals.before(self, period: Int) -> Contents { @totals[period - @origin] }
 
-fn RunningTotals.between(self, start: Int, end: Int) -> Contents {
+fn RunningTotals.has_a_taken_cell(self, start: Int, end: Int) -> Bool {
+  @before(end).taken_cells > @before(start).taken_cells
+}
+
+fn RunningTotals.tally(self, start: Int, end: Int) -> Tally {
   (at_start, at_end) = (@before(start), @before(end))
-  Contents {
-    events: at_end.events - at_start.events,
-    weight: at_end.weight - at_start.weight,
-    taken_cells: at_end.taken_cells - at_start.taken_cells,
-  }
+  Tally { events: at_end.events - at_start.events, weight: at_end.weight - at_start.weight }
 }
 
 fn RunningTotals.add_place(edit self, place: Size, grid: Grid, taken: Taken) {
@@ -386,10 +386,10 @@ fn try_spans(
         }
       }
 
-      inside = running.between(start, end)
-      if inside.taken_cells > 0 or inside.events < spans.limits.min_events { continue }
+      if running.has_a_taken_cell(start, end) { continue }
 
-      tally = Tally { events: inside.events, weight: inside.weight }
+      tally = running.tally(start, end)
+      if tally.events < spans.limits.min_events { continue }
 
       // Both halves of the tally are differences of running totals.
       proof span_sums_subtract(grid, grid.counts, places, running.origin, start, end)
