@@ -23,7 +23,7 @@ pub type Batch {
   pub readonly period_count: Size,
   pub readonly size: Size,
   cells: List<Lanes>,
-}
+} where period_count <= grid.period_count
   // Every map that's searched has exactly the observed number of events, and so does each of its
   // places or periods that's allowed for.
   claim every lane in 0..@size { holds_a_map(@cells, lane, @grid, @period_count) }
@@ -50,7 +50,7 @@ pub inline fn Batch.events_at(self, place: Size) -> [Lanes] { @cells.chunk(place
 
 // A place's weight in each period, which is the same in every map.
 pub inline fn Batch.weights_at(self, place: Size) -> [i128] {
-  @grid.weights.chunk(place, @grid.period_count).last_items(@period_count)
+  @grid.weights.chunk(place, @grid.period_count)[@grid.period_count - @period_count..]
 }
 
 fn fill_lane(edit cells: [Lanes], lane: Int, counts: [Int], grid: Grid, period_count: Size) {
@@ -64,9 +64,9 @@ fn fill_lane(edit cells: [Lanes], lane: Int, counts: [Int], grid: Grid, period_c
   }
 
   for place in 0..grid.place_count {
-    for period, count in counts.chunk(place, grid.period_count).last_items(period_count) {
-      cells[place * period_count + period][lane] = F64(count)
-    }
+    row = counts.chunk(place, grid.period_count)[grid.period_count - period_count..]
+    edit packed = cells.chunk(place, period_count)
+    for period in 0..period_count { packed[period][lane] = F64(row[period]) }
   }
 }
 

@@ -9,12 +9,8 @@ import ./padding { Edges, contribution }
 // would slow the search of a map with few periods.
 data Outline { rough_weight: Int, contribution: LaneSet }
 
-// What the neighborhood holds before some period, and the contribution of the period just ended.
-data Boundary {
-  events: Lanes = [0.0; lane_count],
-  rough_weight: Int = 0,
-  contribution: LaneSet = 0,
-}
+// The neighborhood's rough weight before some period, and the contribution of the one just ended.
+data Boundary { rough_weight: Int = 0, contribution: LaneSet = 0 }
 
 pub type RunningTotals {
   batch: read Batch,
@@ -24,13 +20,15 @@ pub type RunningTotals {
   size: Size = 0,
   // The contribution of the places that it gained when it last grew.
   pub readonly outer_places: LaneSet = 0,
-  // There's one before each period, and one after the last.
+  // Each of the three lists below has an item before each period, and one after the last. Only this
+  // type's methods reach them. With the events in a `Boundary`, some searches took 5 to 10% longer.
+  events_before: List<Lanes>,
   boundaries: List<Boundary>,
   // Few windows need an exact weight. So these are only for the first `weighed` places, and catch
   // up when one does.
   exact_weights: List<i128>,
   weighed: Size = 0,
-} where boundaries.size == batch.period_count + 1 and exact_weights.size == boundaries.size
+} where events_before.size == boundaries.size == exact_weights.size == batch.period_count + 1
 
 pub fn RunningTotals.new(batch: Batch) -> RunningTotals {
   total = batch.grid.total
@@ -49,6 +47,7 @@ pub fn RunningTotals.new(batch: Batch) -> RunningTotals {
   RunningTotals {
     batch,
     outlines,
+    events_before: List.filled(batch.period_count + 1, [0.0; lane_count]),
     boundaries: List.filled(batch.period_count + 1, Boundary {}),
     exact_weights: List.filled(batch.period_count + 1, 0),
   }
@@ -59,28 +58,26 @@ pub inline fn RunningTotals.restart(edit self, nearest: [Int]) {
   from nearest
 
   (@nearest, @size, @weighed) = (nearest, 0, 0)
+  @events_before.fill([0.0; lane_count])
   @boundaries.fill(Boundary {})
   @exact_weights.fill(0)
 }
 
 pub inline fn RunningTotals.grow_to(edit self, size: Size) {
   var outer_places: LaneSet = 0
-  for place in @nearest[@size..size] {
-    outlines = @outlines.chunk(place, @batch.period_count)
-    outer_places |= add_place(edit @boundaries[1..], @batch.events_at(place), outlines)
-  }
-
+  for place in @nearest[@size..size] { outer_places |= @add_place(place) }
   (@size, @outer_places) = (size, outer_places)
 }
 
 // Adds a place to the boundary after each period, and returns its contribution.
-inline fn add_place(edit boundaries: [Boundary], events: [Lanes], outlines: [Outline]) -> LaneSet {
-  require boundaries.size == events.size, outlines.size == events.size
-
+inline fn RunningTotals.add_place(edit self, place: Size) -> LaneSet {
+  (events, outlines) = (@batch.events_at(place), @outlines.chunk(place, @batch.period_count))
+  edit events_through = @events_before[1..]
+  edit boundaries = @boundaries[1..]
   var events_so_far = [0.0; lane_count], weight_so_far = 0, maps: LaneSet = 0
   for period in 0..events.size {
     for lane in 0..lane_count { events_so_far[lane] += events[period][lane] }
-    for lane in 0..lane_count { boundaries[period].events[lane] += events_so_far[lane] }
+    for lane in 0..lane_count { events_through[period][lane] += events_so_far[lane] }
     weight_so_far += outlines[period].rough_weight
     boundaries[period].rough_weight += weight_so_far
     boundaries[period].contribution |= outlines[period].contribution
@@ -96,7 +93,7 @@ pub inline fn RunningTotals.period_count(self) -> Int { @boundaries.size - 1 }
 pub inline fn RunningTotals.events(self, start: Int, end: Int) -> Lanes {
   var events = [0.0; lane_count]
   for lane in 0..lane_count {
-    events[lane] = @boundaries[end].events[lane] - @boundaries[start].events[lane]
+    events[lane] = @events_before[end][lane] - @events_before[start][lane]
   }
 
   events
